@@ -1,0 +1,53 @@
+// One axis of a grid: its times, latitudes or longitudes.
+
+// The ticks rise. They're whole numbers, so that two spellings of one longitude are one tick.
+pub type Axis { pub readonly ticks: List<Int> }
+
+// Where a value lies: between the ticks at `below` and `above`, and `fraction` of the way along. A
+// value that's on a tick has that tick for both, so that it needs no data from the next one.
+pub data Between { below: Int, above: Int, fraction: F64 }
+
+// Two neighbouring ticks that are so far apart that the data between them must have been left out.
+pub data Gap { from: Int, to: Int }
+
+// Sorts the values, and refuses them if they have a gap. Interpolating over one would hide that a
+// track had left the data.
+pub fn Axis.new(values: Set<Int>) -> Axis {
+  ticks = values.keys().sorted()
+  spacings = List.filled_by(max(ticks.size - 1, 0), i => ticks[i + 1] - ticks[i])
+  for i, spacing in spacings {
+    // Comparing with the wider neighbour lets a forecast go from 3 hours apart to 6.
+    widest = [i - 1, i + 1].filter_map(j => spacings.get(j)).max() else continue
+    if is_gap(spacing, widest) { fail Gap { from: ticks[i], to: ticks[i + 1] } }
+  }
+
+  Axis { ticks }
+}
+
+// Months and Gaussian latitudes are a little uneven, while one dropped tick doubles the spacing.
+fn is_gap(spacing: Int, neighbour: Int) -> Bool { 2 * spacing > 3 * neighbour }
+
+// Makes an axis of values from 0 up to `period` that lie on a circle. They may have one gap, where
+// the axis then begins and ends, so its ticks may go past `period`. If they have none, the axis
+// ends with its first tick again, one period on.
+pub fn Axis.around(values: Set<Int>, period: Int) -> Axis {
+  require values.size >= 2
+
+  ticks = values.keys().sorted()
+  count = ticks.size
+  before = List.filled_by(count, i => (ticks[i] - ticks[(i + count - 1) % count]).floor_mod(period))
+  first = before.find_max_by(spacing => spacing) else panic("there are two ticks")
+  var unrolled = Set.of(ticks.map(tick => if tick < ticks[first] { tick + period } else { tick }))
+  neighbour = max(before[(first + count - 1) % count], before[(first + 1) % count])
+  if not is_gap(before[first], neighbour) { unrolled.add(ticks[first] + period) }
+  Axis(unrolled)
+}
+
+// Returns none for a value beyond either end.
+pub fn Axis.locate(self, value: Int) -> Between? {
+  above = @ticks.partition_point(tick => tick < value)
+  high = try @ticks.get(above)
+  if high == value { return Between { below: above, above, fraction: 0.0 } }
+  low = try @ticks.get(above - 1)
+  Between { below: above - 1, above, fraction: F64(value - low) / F64(high - low) }
+}
