@@ -51,3 +51,15 @@ pub fn Axis.locate(self, value: Int) -> Between? {
   low = try @ticks.get(above - 1)
   Between { below: above - 1, above, fraction: F64(value - low) / F64(high - low) }
 }
+
+// Adds a tick beyond either end, if it's nearer to that end than the end's own neighbour is.
+pub fn Axis.extend_if_near(edit self, tick: Int) {
+  require @ticks.size >= 2
+
+  last = @ticks.size - 1
+  if 0 < tick - @ticks[last] < @ticks[last] - @ticks[last - 1] {
+    @ticks.push(tick)
+  } else if 0 < @ticks[0] - tick < @ticks[1] - @ticks[0] {
+    @ticks.insert(0, tick)
+  }
+}

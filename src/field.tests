@@ -1,0 +1,78 @@
+import vectors { vec3 }
+import ./fixtures { arctic, moment, samples, spaced }
+
+const any_time = Moment.epoch()
+
+fn eastward(lats: [F64], lons: [F64], at: Moment? = none, speed: F64 = 1.0) -> List<Sample> {
+  samples(lats, lons, at, place => place.east() * speed)
+}
+
+fn Field.has_data(self, lat: Latitude, lon: Longitude, at: Moment = any_time) -> Bool {
+  @velocity(Point.at(lat, lon), at) is not none
+}
+
+fn refusal(given: [Sample]) -> Text {
+  _ = Field(given) catch problem { return problem.message }
+  "accepted"
+}
+
+test "velocity is blended in latitude, longitude and time" {
+  (first, last) = (moment("2027-01-01T00:00:00Z"), moment("2027-01-02T00:00:00Z"))
+  var given = eastward([70.0, 71.0], [0.0, 1.0], first, speed: 0.0)
+  given += samples([70.0, 71.0], [0.0, 1.0], last, p => p.east() * (p.lat - 70.0 + 4.0 * p.lon))
+  field = Field(given.reversed())
+  place = Point.at(70.25, 0.75)
+  velocity = field.velocity(place, first + 6h) else panic("it's inside")
+  expect velocity.dot(place.east()).is_near((0.25 + 3.0) / 4.0, 1e-3)
+  expect field.end() == last
+  expect field.has_data(70.0, 1.0, each(first, last))
+  expect not field.has_data(70.5, 0.5, each(first - 1ms, last + 1ms))
+}
+
+test "a grid over the date line ends at its own edges, however it's numbered" {
+  field = Field(eastward([70.0, 75.0], [170.0, each(180.0, -180.0), each(190.0, -170.0)]))
+  expect [170.0, 179.9, 180.0, -179.9, -170.0].all(lon => field.has_data(72.0, lon))
+  expect not [169.9, -169.9, 0.0].any(lon => field.has_data(72.0, lon))
+  expect not [69.9, 75.1].any(lat => field.has_data(lat, 180.0))
+}
+
+test "a stream over the pole is the same all round it, with or without a row at 90°N" {
+  stream = vec3(0.3, -0.4, 0.0)
+  lats = spaced(each(86.0, 85.5), 1.0, 5)
+  lons = spaced(each(-180.0, 0.0), 30.0, each(12, 13))
+  field = Field(samples(lats, lons, none, _ => stream))
+  for lat in [90.0, 89.999, 89.7, 89.2] {
+    for lon in [-180.0, -0.1, 44.0, 179.9] {
+      place = Point.at(lat, lon)
+      velocity = field.velocity(place, any_time) else panic("the pole is covered")
+      expect (velocity - place.horizontal(stream)).length() < 0.001
+    }
+  }
+}
+
+test "the pole isn't made up from a distant row or a part of a circle" {
+  expect not Field(eastward([80.0, 85.0], spaced(0.0, 30.0, 12))).has_data(85.1, 10.0)
+  expect not Field(eastward([88.5, 89.5], spaced(0.0, 30.0, 6))).has_data(89.6, 10.0)
+  expect Field(eastward([-89.5, -88.5], spaced(0.0, 30.0, 12))).has_data(-90.0, 10.0)
+}
+
+test "a blank point takes the four cells around it out of the data" {
+  field = arctic(place => if place.lat == 80.0 and place.lon == 0.0 { none } else { place.east() })
+  expect not field.has_data(each(78.1, 81.9), each(-9.9, 9.9))
+  expect field.has_data(each(78.0, 82.0), 0.0) and field.has_data(80.0, each(-10.0, 10.0))
+}
+
+test "what isn't a whole grid is refused" {
+  whole = eastward([70.0, 71.0], [0.0, 1.0])
+  expect refusal(whole + whole) == "accepted"
+  expect refusal([]).contains("at least two latitudes")
+  expect refusal(whole[1..]).contains("a row for every")
+  expect refusal(whole[1..] + whole[1..]).contains("a row for every")
+  expect refusal(whole + eastward([70.0], [1.0], speed: 2.0))
+    == "two rows disagree about lat 70, lon 1"
+  expect refusal(whole + eastward([70.0], [1.0], any_time)).contains("some rows have a time")
+  expect refusal(eastward([70.0, 71.0, 73.0], [0.0, 1.0])).contains("latitudes skip from 71 to 73")
+  expect refusal(eastward([70.0, 71.0], [-9.0, -8.0, -6.0])).contains("skip from -8 to -6")
+  expect refusal([0, 1, 3].flat_map(n => eastward([70.0, 71.0], [0.0, 1.0], any_time + 1h * n)))
+    .contains("times skip from 1970-01-01T01:00:00Z to 1970-01-01T03:00:00Z")
+}

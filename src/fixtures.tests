@@ -1,0 +1,29 @@
+// Small worlds for the tests of several modules.
+import time
+import ./field { Field, Sample }
+import ./sphere { Point, Vector }
+
+pub fn moment(text: Str) -> Moment { time.parse(text) else panic("a test's time is valid") }
+
+// Returns `count` numbers, `step` apart.
+pub fn spaced(first: F64, step: F64, count: Size) -> List<F64> {
+  List.filled_by(count, i => first + step * F64(i))
+}
+
+pub fn samples(lats: [F64], lons: [F64], at: Moment?, flow: fn(Point) -> Vector?) -> List<Sample> {
+  var all = List<Sample>()
+  for lat in lats {
+    for lon in lons {
+      place = Point.at(lat, lon)
+      velocity = flow(place).map(v => (v.dot(place.east()), v.dot(place.north())))
+      all.push(Sample { time: at, lat, lon, velocity })
+    }
+  }
+
+  all
+}
+
+// Returns a steady field over everything north of 70°N.
+pub fn arctic(flow: fn(Point) -> Vector?) -> Field {
+  Field(samples(spaced(70.0, 2.0, 11), spaced(-180.0, 10.0, 36), none, flow))
+}
