@@ -1,5 +1,6 @@
 // Small worlds for the tests of several modules.
 import time
+import ./areas { Polygon, Position }
 import ./field { Field, Sample }
 import ./sphere { Point, Vector }
 
@@ -26,4 +27,13 @@ pub fn samples(lats: [F64], lons: [F64], at: Moment?, flow: fn(Point) -> Vector?
 // Returns a steady field over everything north of 70°N.
 pub fn arctic(flow: fn(Point) -> Vector?) -> Field {
   Field(samples(spaced(70.0, 2.0, 11), spaced(-180.0, 10.0, 36), none, flow))
+}
+
+// Each corner is a longitude and a latitude.
+pub fn polygon(corners: [(F64, F64)]) -> Polygon {
+  Polygon { rings: [corners.map(((lon, lat)) => Position { lon, lat })] }
+}
+
+pub fn box(west: F64, east: F64, south: F64, north: F64) -> Polygon {
+  polygon([(west, south), (east, south), (east, north), (west, north), (west, south)])
 }

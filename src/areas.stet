@@ -1,0 +1,123 @@
+// Polygons on the globe, indexed so that a detailed coastline is quick to search.
+import vectors { vec2 }
+import ./edge { Corner, Edge }
+import ./sphere { Latitude, Longitude, Point }
+
+pub data Position { lon: Longitude, lat: Latitude }
+
+// The first ring is the outline, and any others are holes. A ring may wind either way, and needn't
+// repeat its first position.
+pub data Polygon { rings: List<List<Position>> }
+
+// Polygons are known by their places in the list that `new` was given. They may overlap.
+// `around_pole` lists a polygon once for each of its rings that circles the North Pole.
+pub type Areas { borders: Tree, around_pole: List<Int> }
+
+data Border { edge: Edge, polygon: Int }
+
+// `low` and `high` are the corners of a box around every border in the tree.
+type Tree { low: Corner, high: Corner, borders: List<Border> = [], branches: List<Tree> = [] }
+
+const borders_per_leaf = 8
+
+pub fn Areas.new(polygons: [Polygon]) -> Areas {
+  var borders = List<Border>(), around_pole = List<Int>()
+  for polygon, shape in polygons {
+    for ring in shape.rings {
+      edges = ring_edges(ring)
+      if circles_north_pole(edges) { around_pole.push(polygon) }
+      for edge in edges { borders.push(Border { edge, polygon }) }
+    }
+  }
+
+  Areas { borders: Tree.of(edit borders), around_pole }
+}
+
+fn ring_edges(positions: [Position]) -> List<Edge> {
+  var ring = copy positions, edges = List<Edge>()
+  ring.dedup()
+  if ring.size > 1 and ring.first() == ring.last() { ring.truncate(ring.size - 1) }
+  for i, from in ring {
+    to = ring[(i + 1) % ring.size]
+    (before, after) = (ring[(i + ring.size - 1) % ring.size], ring[(i + 2) % ring.size])
+    (start, end) = (from.corner(), to.corner())
+
+    // From -180 to 180 is a whole parallel if it's a side of a box, and otherwise no distance.
+    written = to.lon - from.lon
+    is_parallel = written.abs() == 360.0 and (before.lon == from.lon or after.lon == to.lon)
+    is_as_written = is_parallel or written.abs() == 180.0
+    turn = if is_as_written { written } else { edge.shorter_turn(start.x, end.x) }
+    edge.each_piece(start, end, turn, piece => edges.push(piece))
+  }
+
+  edges
+}
+
+fn Position.corner(self) -> Corner { vec2(sphere.standard_longitude(@lon), @lat) }
+
+// A ring that goes round the globe encloses the pole that it's nearer to.
+fn circles_north_pole(edges: [Edge]) -> Bool {
+  var turn = 0.0, weighted_lat = 0.0
+  for edge in edges {
+    turn += edge.to.x - edge.from.x
+    weighted_lat += (edge.to.x - edge.from.x) * (edge.from.y + edge.to.y)
+  }
+
+  turn.abs() > 180.0 and weighted_lat / turn >= 0.0
+}
+
+fn Tree.of(edit borders: [Border]) -> Tree {
+  var low: Corner = vec2(180.0, 90.0), high: Corner = vec2(-180.0, -90.0)
+  for border in borders {
+    low = low.min(border.edge.from).min(border.edge.to)
+    high = high.max(border.edge.from).max(border.edge.to)
+  }
+
+  if borders.size <= borders_per_leaf { return Tree { low, high, borders: copy borders } }
+  longer_side = (high - low).dominant_axis()
+  borders.sort_by(border => (border.edge.from + border.edge.to).component(longer_side))
+  half = borders.size / 2
+  Tree { low, high, branches: [Tree.of(edit borders[..half]), Tree.of(edit borders[half..])] }
+}
+
+// Visits every border that enters the box from `low` to `high`, and some that are near it.
+fn Tree.each_near(self, low: Corner, high: Corner, visit: fn(Border)) {
+  if high.x < @low.x or low.x > @high.x or high.y < @low.y or low.y > @high.y { return }
+  for border in @borders { visit(border) }
+  for branch in @branches { branch.each_near(low, high, visit) }
+}
+
+// Returns the first polygon that the place is in.
+pub fn Areas.polygon_at(self, place: Point) -> Int? {
+  // Coming south from the pole, each border leads into its polygon or out of it.
+  corner = vec2(place.lon, place.lat)
+  var crossed = copy @around_pole
+  @borders.each_near(corner, vec2(place.lon, 90.0), border => {
+    if border.edge.is_north_of(corner) { crossed.push(border.polygon) }
+  })
+
+  crossed.sort()
+  for run in crossed.chunks_by(polygon => polygon) {
+    if run.size % 2 == 1 { return run[0] }
+  }
+
+  none
+}
+
+// Returns the polygon whose border a short step meets first.
+pub fn Areas.first_met(self, from: Point, to: Point) -> Int? {
+  var first: Int? = none, nearest = F64.infinity(), pieces_done = 0.0
+  turn = edge.shorter_turn(from.lon, to.lon)
+  edge.each_piece(vec2(from.lon, from.lat), vec2(to.lon, to.lat), turn, piece => {
+    @borders.each_near(piece.from.min(piece.to), piece.from.max(piece.to), border => {
+      if piece.meeting(border.edge) is some(along) and pieces_done + along < nearest {
+        nearest = pieces_done + along
+        first = border.polygon
+      }
+    })
+
+    pieces_done += 1.0
+  })
+
+  first
+}

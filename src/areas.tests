@@ -1,0 +1,72 @@
+import ./fixtures { box, polygon, spaced }
+
+fn Areas.has(self, lat: F64, lon: F64) -> Bool { @polygon_at(Point.at(lat, lon)) is not none }
+
+test "a box over the date line holds the same places however it's written" {
+  areas = Areas(match each(0..3) {
+    0 => [box(170.0, -170.0, 70.0, 75.0)]
+    1 => [box(170.0, 190.0, 70.0, 75.0)]
+    else => [box(170.0, 180.0, 70.0, 75.0), box(-180.0, -170.0, 70.0, 75.0)]
+  })
+
+  expect [171.0, 179.99, 180.0, -179.99, -171.0].all(lon => areas.has(72.0, lon))
+  expect not [169.0, -169.0, 0.0].any(lon => areas.has(72.0, lon))
+  expect not [69.0, 76.0, 90.0].any(lat => areas.has(lat, 180.0))
+}
+
+test "a cap holds the pole, whether it's written as a box or as a ring" {
+  areas = Areas([
+    match each(0..4) {
+      0 => box(-180.0, 180.0, 85.0, 90.0)
+      1 => box(0.0, 360.0, 85.0, 90.0)
+      2 => polygon(spaced(120.0, -120.0, 3).map(lon => (lon, 85.0)))
+      else => polygon(spaced(-180.0, 90.0, 5).map(lon => (lon, 85.0)))
+    },
+  ])
+  for lon in [-180.0, -90.0, 0.0, 17.0, 179.9] {
+    expect areas.has(90.0, lon) and areas.has(85.1, lon) and not areas.has(84.9, lon)
+  }
+}
+
+test "a ring in the south holds the South Pole" {
+  areas = Areas([polygon(spaced(0.0, 90.0, 4).map(lon => (lon, -70.0)))])
+  expect areas.has(-80.0, 10.0) and not areas.has(80.0, 10.0)
+}
+
+test "a hole is outside, and an overlap is inside" {
+  holed = Polygon { rings: box(0.0, 9.0, 70.0, 79.0).rings + box(3.0, 6.0, 73.0, 76.0).rings }
+  areas = Areas([holed, box(8.0, 12.0, 70.0, 79.0)])
+  expect [1.0, 4.0, 8.5, 10.0].map(lon => areas.polygon_at(Point.at(74.0, lon))) == [0, none, 0, 1]
+}
+
+test "a step meets the nearer of two thin islands, even over the date line" {
+  areas = Areas([box(179.998, 179.999, 70.0, 71.0), box(-179.999, -179.998, 70.0, 71.0)])
+  (west, east) = (Point.at(70.5, 179.99), Point.at(70.5, -179.99))
+  expect areas.first_met(west, east) == 0 and areas.first_met(east, west) == 1
+  expect areas.first_met(Point.at(71.5, 179.99), Point.at(71.5, -179.99)) is none
+  expect Areas([]).first_met(west, east) is none and not Areas([]).has(70.0, 0.0)
+}
+
+type Tenths = Int where 0 <= it <= 200
+
+// Boxes lie on whole tenths of a degree from 170°E, and the places that are tried lie between them.
+test "many boxes around the date line match a plain search" (
+  boxes: List<(Tenths, Tenths, Tenths, Tenths)>,
+  from: (Tenths, Tenths),
+  to: (Tenths, Tenths),
+) {
+  areas = Areas(boxes.map(((a, b, c, d)) => box(lon_of(a), lon_of(b), lat_of(c), lat_of(d))))
+  start = Point.at(lat_of(from.1) + 0.05, lon_of(from.0) + 0.05)
+  end = Point.at(lat_of(to.1) + 0.05, lon_of(to.0) + 0.05)
+  expect areas.polygon_at(start) == boxes.find_where(((a, b, c, d)) => {
+    min(a, b) <= from.0 < max(a, b) and min(c, d) <= from.1 < max(c, d)
+  })
+
+  // There's no way into a box but over its border.
+  if areas.polygon_at(start) != areas.polygon_at(end) {
+    expect areas.first_met(start, end) is not none
+  }
+}
+
+fn lon_of(tenths: Tenths) -> F64 { 170.0 + F64(tenths) / 10.0 }
+fn lat_of(tenths: Tenths) -> F64 { 60.0 + F64(tenths) / 10.0 }
