@@ -37,3 +37,5 @@ pub fn polygon(corners: [(F64, F64)]) -> Polygon {
 pub fn box(west: F64, east: F64, south: F64, north: F64) -> Polygon {
   polygon([(west, south), (east, south), (east, north), (west, north), (west, south)])
 }
+
+pub fn date(text: Str) -> time.Date { time.Date.parse(text) else panic("a test's date is valid") }

@@ -1,0 +1,41 @@
+// The land that a buoy can ground on.
+import ./areas { Areas, Polygon }
+import ./field { Sample }
+import ./geojson
+import ./sphere { Point }
+
+// A shore is known by its polygon's number, and `names` has the name of each.
+pub type Coast { land: Areas, names: List<Text> }
+
+pub data Land { name: Text, polygons: List<Polygon> }
+
+pub fn Coast.new(lands: [Land]) -> Coast {
+  Coast {
+    land: Areas(lands.flat_map(land => land.polygons)),
+    names: lands.flat_map(land => List.filled(land.polygons.size, land.name)),
+  }
+}
+
+pub fn Coast.parse(source: [u8]) -> Coast {
+  Coast(geojson.read_features(source, (properties, polygons) => {
+    Land { name: properties.at("name").as_text() else "unnamed land", polygons }
+  }))
+}
+
+pub fn Coast.name(self, shore: Int) -> Str { @names[shore] }
+
+// Returns the shore of the land that a place is on, or none at sea.
+pub fn Coast.shore_at(self, place: Point) -> Int? { @land.polygon_at(place) }
+
+// Returns the first shore that a short step meets.
+pub fn Coast.shore_met(self, from: Point, to: Point) -> Int? { @land.first_met(from, to) }
+
+// Ocean models leave land blank. Left so, the sea along every coast would be outside the data, and
+// trials would end there when they should have gone on to ground.
+pub fn Coast.still_currents_on_land(self, edit currents: [Sample]) {
+  for edit sample in currents {
+    if sample.velocity is none and @shore_at(Point.at(sample.lat, sample.lon)) is not none {
+      sample.velocity = (0.0, 0.0)
+    }
+  }
+}
