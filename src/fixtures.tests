@@ -1,8 +1,9 @@
 // Small worlds for the tests of several modules.
 import time
 import ./areas { Polygon, Position }
+import ./buoy { Buoy }
 import ./field { Field, Sample }
-import ./sphere { Point, Vector }
+import ./sphere { Latitude, Longitude, Point, Vector }
 
 pub fn moment(text: Str) -> Moment { time.parse(text) else panic("a test's time is valid") }
 
@@ -39,3 +40,19 @@ pub fn box(west: F64, east: F64, south: F64, north: F64) -> Polygon {
 }
 
 pub fn date(text: Str) -> time.Date { time.Date.parse(text) else panic("a test's date is valid") }
+
+// Returns a buoy with the usual errors, last heard from at noon on 1 August 2027.
+pub fn buoy_at(lat: Latitude, lon: Longitude) -> Buoy {
+  Buoy { time: time.Timestamp.of(moment("2027-08-01T12:00:00Z")), lat, lon }
+}
+
+// Returns a buoy whose trials are all alike.
+pub fn exact_buoy_at(lat: Latitude, lon: Longitude) -> Buoy {
+  Buoy {
+    ..buoy_at(lat, lon),
+    floe_spread: 0.0,
+    position_error_km: 0.0,
+    wind_error: 0.0,
+    current_error: 0.0,
+  }
+}
