@@ -56,3 +56,13 @@ pub fn exact_buoy_at(lat: Latitude, lon: Longitude) -> Buoy {
     current_error: 0.0,
   }
 }
+
+// Returns the flow of a globe that spins about `axis`, at `speed` m/s on that axis's equator.
+pub fn spin(axis: Vector, speed: F64, place: Point) -> Vector { axis.cross(place.up) * speed }
+
+// Returns that many dates from 1 August 2027.
+pub fn august(days: Size) -> List<time.Date> {
+  List.filled_by(days, day => time.date(moment("2027-08-01T00:00:00Z") + 24h * day))
+}
+
+pub fn calm() -> Field { arctic(_ => Vector.zero()) }

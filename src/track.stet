@@ -1,0 +1,77 @@
+// Carries one trial forward until it grounds, leaves the data or reaches the last date.
+import time { Date }
+import ./coast { Coast }
+import ./field { Field }
+import ./sphere { Point, Vector }
+import ./trial { Trial }
+
+const longest_step = 1h
+
+pub data World { winds: Field, currents: Field, coast: Coast }
+
+pub type State = drifting(Point) | grounded(shore: Int) | outside
+
+// `afloat` has the place at noon on each day, until the track ends. `shore` is where it grounded,
+// if that's how it ended. So a track that has ended has no way to drift again.
+pub data Track { afloat: List<Point>, shore: Int? = none }
+
+// A place and time that are inside the data, and what the data says there.
+data Sounding { place: Point, moment: Moment, wind: Vector, current: Vector }
+
+type Step = afloat(Sounding) | grounded(shore: Int) | outside
+
+// Each day's forecast is for this moment.
+pub fn noon(date: Date) -> Moment { date.start_of_day() + 12h }
+
+// Days count from 0. Nothing is known of a day after the last that was asked for, so a track that
+// was still afloat is outside then.
+pub fn Track.state(self, day: Size) -> State {
+  if day < @afloat.size { return :drifting(@afloat[day]) }
+  if @shore is some(shore) { :grounded(shore) } else { :outside }
+}
+
+// The dates have to rise, and no noon may come before `launched`.
+pub fn World.follow(self, take trial: Trial, launched: Moment, dates: [Date]) -> Track {
+  var afloat = List<Point>()
+  if @coast.shore_at(trial.start) is some(shore) { return Track { afloat, shore } }
+  var here = @sound(trial.start, launched) else return Track { afloat }
+  for date in dates {
+    while here.moment < noon(date) {
+      span = min(longest_step, noon(date) - here.moment)
+      match @step(trial, here, span) {
+        :afloat(next) => here = next
+        :grounded(shore) => return Track { afloat, shore }
+        :outside => return Track { afloat }
+      }
+
+      trial.age(span)
+    }
+
+    afloat.push(here.place)
+  }
+
+  Track { afloat }
+}
+
+fn World.sound(self, place: Point, moment: Moment) -> Sounding? {
+  wind = try @winds.velocity(place, moment)
+  current = try @currents.velocity(place, moment)
+  Sounding { place, moment, wind, current }
+}
+
+// The midpoint method: the whole step is taken at the velocity that's found halfway along it.
+fn World.step(self, trial: Trial, from: Sounding, span: Duration) -> Step {
+  halfway = from.place.moved(from.velocity(trial) * (span / 2).float_seconds())
+  middle = @sound(halfway, from.moment + span / 2)
+    else return @arrive(from.place, halfway, from.moment + span / 2)
+  to = from.place.moved(middle.velocity(trial) * span.float_seconds())
+  @arrive(from.place, to, from.moment + span)
+}
+
+// The whole line is tested against the coast, so that a step can't hop over a spit of land.
+fn World.arrive(self, from: Point, to: Point, moment: Moment) -> Step {
+  if @coast.shore_met(from, to) is some(shore) { return :grounded(shore) }
+  :afloat(@sound(to, moment) else return :outside)
+}
+
+fn Sounding.velocity(self, trial: Trial) -> Vector { trial.velocity(@place, @wind, @current) }

@@ -1,0 +1,100 @@
+import vectors { vec3 }
+import ./buoy { Buoy }
+import ./coast { Land }
+import ./fixtures { arctic, august, box, buoy_at, calm, exact_buoy_at, samples, spaced, spin }
+
+fn carried_by(currents: Field, lands: [Land] = []) -> World {
+  World { winds: calm(), currents, coast: Coast(lands) }
+}
+
+fn World.track_of(self, buoy: Buoy, days: Size, seed: Int = 1) -> Track {
+  @follow(Trial(buoy, seed, 0), buoy.time.moment(), august(days))
+}
+
+// It runs up the date line, over the pole and down the prime meridian, at 43.2 km a day.
+fn transpolar_stream() -> Field { arctic(place => spin(vec3(0.0, 1.0, 0.0), 0.5, place)) }
+
+test "a track straight over the pole keeps to its great circle and its pace" {
+  track = carried_by(transpolar_stream()).track_of(exact_buoy_at(89.0, each(180.0, -180.0)), 8)
+  expect track.afloat.size == 8
+  for day, place in track.afloat {
+    past_pole = (43_200.0 * F64(day) / sphere.earth_radius).to_degrees() - 1.0
+    expected = Point.at(90.0 - past_pole.abs(), if past_pole < 0.0 { 180.0 } else { 0.0 })
+    expect place.distance(expected) < 100.0
+  }
+}
+
+test "a track that circles the pole crosses the date line and keeps its latitude" {
+  currents = arctic(place => spin(vec3(0.0, 0.0, 1.0), 20.0, place))
+  track = carried_by(currents).track_of(exact_buoy_at(89.0, 170.0), 25)
+  expect track.afloat.size == 25
+  for day, place in track.afloat {
+    lon = 170.0 + (20.0 * 86_400.0 * F64(day) / sphere.earth_radius).to_degrees()
+
+    // Blending between meridians 10° apart slows the flow by a quarter of a percent.
+    expect place.distance(Point.at(89.0, lon.floor_mod(360.0))) <= 100.0 * F64(day) + 0.01
+    expect place.lat.is_near(89.0, 0.001)
+  }
+}
+
+test "no track near the pole or the date line jumps" (north: u8, lon: sphere.Longitude, seed: Int) {
+  // The wind moves the ice some 0.1 m/s, the current 0.5, and the errors hardly 0.3 more.
+  winds = arctic(place => spin(vec3(1.0, 0.0, 0.0), 5.0, place))
+  world = World { ..carried_by(transpolar_stream()), winds }
+  track = world.track_of(buoy_at(90.0 - F64(north) / 200.0, lon), 4, seed)
+  expect track.afloat.size == 4
+  for day in 1..4 {
+    expect track.afloat[day - 1].distance(track.afloat[day]) < 86_400.0
+  }
+}
+
+test "wind blows the buoy along, and to its right" {
+  world = World { ..carried_by(calm()), winds: arctic(place => place.north() * 10.0) }
+  end = world.track_of(exact_buoy_at(80.0, 0.0), 2).afloat[1]
+  expect end.lat.is_near(80.143, 0.002) and end.lon.is_near(0.23, 0.01)
+}
+
+test "the first day is reached in short steps from a fix at any time" {
+  buoy = exact_buoy_at(85.0, 0.0)
+  launched = buoy.time.moment() - 100m
+  track = carried_by(transpolar_stream()).follow(Trial(buoy, 1, 0), launched, august(1))
+  expect track.afloat[0].distance(Point.at(85.0, 0.0)).is_near(3000.0, 1.0)
+}
+
+test "a spit a metre wide stops a track that moves 1.8 km a step" {
+  spit = Land { name: "Spit", polygons: [box(-5.0, 5.0, 84.0, 84.00001)] }
+  track = carried_by(transpolar_stream(), [spit]).track_of(exact_buoy_at(85.0, 0.0), 6)
+  expect track.afloat.size == 3
+  expect track.state(each(3, 4, 5)) == :grounded(0)
+}
+
+test "a trial that starts on land is grounded, and one that starts off the grid is outside" {
+  world = carried_by(calm(), [Land { name: "Isle", polygons: [box(-5.0, 5.0, 84.0, 86.0)] }])
+  expect world.track_of(buoy_at(85.0, 0.0), 2).state(0) == :grounded(0)
+  expect world.track_of(buoy_at(60.0, 0.0), 2).state(0) == :outside
+}
+
+test "a track that crosses a blank between two noons stays outside" {
+  lats = spaced(84.0, 0.05, 21)
+  currents = Field(samples(lats, [-1.0, 1.0], none, place => {
+    if place.lat.is_near(84.8, 0.001) { none } else { place.north() * -0.5 }
+  }))
+
+  track = carried_by(currents).track_of(exact_buoy_at(85.0, 0.0), 3)
+  expect track.afloat.size == 1
+  expect track.state(each(1, 2)) == :outside
+}
+
+test "a track is outside once either grid's times run out" {
+  start = buoy_at(80.0, 0.0).time.moment()
+  frames = [start, start + 48h]
+  brief = Field(frames.flat_map(at => samples([79.0, 81.0], [-9.0, 9.0], at, _ => Vector.zero())))
+  world = if each(true, false) {
+    carried_by(brief)
+  } else {
+    World { ..carried_by(calm()), winds: brief }
+  }
+
+  track = world.track_of(buoy_at(80.0, 0.0), 5)
+  expect track.state(2) is :drifting(_) and track.state(3) == :outside
+}
