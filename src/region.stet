@@ -1,0 +1,48 @@
+// Search regions: circles on the globe, which have no trouble with the pole or the date line.
+import ./sphere { Point, Vector }
+
+// A radius is in whole hundreds of metres, and the centre is in thousandths of a degree, so a
+// circle holds as many trials when it's printed as it does here.
+pub data Region { centre: Point, radius_50: Int, radius_90: Int }
+
+// Returns circles about the places' mean that hold 50% and 90% of them, or none if there are none.
+pub fn Region.around(places: [Point]) -> Region? {
+  claim (result is none) == places.is_empty()
+  claim if result is some(region) {
+    is_tightest(places, region.centre, region.radius_50, 50)
+      and is_tightest(places, region.centre, region.radius_90, 90)
+  }
+
+  if places.is_empty() { return none }
+  centre = centre_of(places)
+  distances = places.map(place => hectometres(centre, place))
+  Region { centre, radius_50: percentile(distances, 50), radius_90: percentile(distances, 90) }
+}
+
+// The circle holds that share of the places, and a smaller one about the same centre wouldn't.
+spec fn is_tightest(places: [Point], centre: Point, radius: Int, percent: Int) -> Bool {
+  100 * places.count(place => hectometres(centre, place) <= radius) >= percent * places.size
+    and 100 * places.count(place => hectometres(centre, place) < radius) < percent * places.size
+}
+
+fn centre_of(places: [Point]) -> Point {
+  var total = Vector.zero()
+  for place in places { total += place.up }
+
+  // Places that are spread evenly round the globe have no mean, and any centre is as good.
+  mean = Point.toward(total) else places[0]
+  Point.at(mean.lat.round_to(3), mean.lon.round_to(3))
+}
+
+fn hectometres(from: Point, to: Point) -> Int {
+  (from.distance(to) / 100.0).ceil().to_int() else panic("a distance is finite")
+}
+
+fn percentile(values: [Int], percent: Int) -> Int {
+  require values.size > 0, 0 < percent <= 100
+
+  claim 100 * values.count(value => value <= result) >= percent * values.size
+  claim 100 * values.count(value => value < result) < percent * values.size
+
+  values.sorted()[(percent * values.size).ceil_div(100) - 1]
+}
