@@ -32,11 +32,21 @@ pub fn Track.state(self, day: Size) -> State {
 
 // The dates have to rise, and no noon may come before `launched`.
 pub fn World.follow(self, take trial: Trial, launched: Moment, dates: [Date]) -> Track {
+  // A trial is only ever drifting where both grids have data for that moment.
+  claim result.afloat.size <= dates.size
+  claim every day, place in result.afloat { @has_data(place, noon(dates[day])) }
+
   var afloat = List<Point>()
   if @coast.shore_at(trial.start) is some(shore) { return Track { afloat, shore } }
   var here = @sound(trial.start, launched) else return Track { afloat }
-  for date in dates {
+  for day, date in dates {
+    invariant afloat.size == day and @has_data(here.place, here.moment)
+    invariant every i, place in afloat { @has_data(place, noon(dates[i])) }
+
+    if here.moment > noon(date) { panic("a track can't go back in time") }
     while here.moment < noon(date) {
+      invariant here.moment <= noon(date) and @has_data(here.place, here.moment)
+
       span = min(longest_step, noon(date) - here.moment)
       match @step(trial, here, span) {
         :afloat(next) => here = next
@@ -53,6 +63,10 @@ pub fn World.follow(self, take trial: Trial, launched: Moment, dates: [Date]) ->
   Track { afloat }
 }
 
+pub spec fn World.has_data(self, place: Point, moment: Moment) -> Bool {
+  @winds.velocity(place, moment) is not none and @currents.velocity(place, moment) is not none
+}
+
 fn World.sound(self, place: Point, moment: Moment) -> Sounding? {
   wind = try @winds.velocity(place, moment)
   current = try @currents.velocity(place, moment)
@@ -61,6 +75,12 @@ fn World.sound(self, place: Point, moment: Moment) -> Sounding? {
 
 // The midpoint method: the whole step is taken at the velocity that's found halfway along it.
 fn World.step(self, trial: Trial, from: Sounding, span: Duration) -> Step {
+  claim if result is :afloat(next) {
+    next.moment == from.moment + span
+      and @has_data(next.place, next.moment)
+      and @coast.shore_met(from.place, next.place) is none
+  }
+
   halfway = from.place.moved(from.velocity(trial) * (span / 2).float_seconds())
   middle = @sound(halfway, from.moment + span / 2)
     else return @arrive(from.place, halfway, from.moment + span / 2)

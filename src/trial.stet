@@ -9,7 +9,8 @@ import ./sphere { Point, Vector }
 const wind_memory = 48h
 const current_memory = 240h
 
-pub type Trial {
+// It's unique because a copy would repeat its random numbers.
+pub unique type Trial {
   pub readonly start: Point,
   floe: Floe,
   wind_error: Wander,
