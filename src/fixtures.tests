@@ -1,8 +1,9 @@
 // Small worlds for the tests of several modules.
 import time
-import ./areas { Polygon, Position }
+import ./areas { Areas, Polygon, Position }
 import ./buoy { Buoy }
 import ./field { Field, Sample }
+import ./ship { Ship, Zone }
 import ./sphere { Latitude, Longitude, Point, Vector }
 
 pub fn moment(text: Str) -> Moment { time.parse(text) else panic("a test's time is valid") }
@@ -66,3 +67,8 @@ pub fn august(days: Size) -> List<time.Date> {
 }
 
 pub fn calm() -> Field { arctic(_ => Vector.zero()) }
+
+// Returns a ship that can reach one area for the whole of 2027.
+pub fn ship_in(area: Polygon) -> Ship {
+  Ship { zones: [Zone { from: date("2027-01-01"), to: date("2027-12-31"), areas: Areas([area]) }] }
+}

@@ -1,0 +1,76 @@
+// Launches the trials, and counts what has become of them on each day.
+import parallel
+import time { Date }
+import ./buoy { Buoy }
+import ./region { Region }
+import ./ship { Ship }
+import ./track { Track, World }
+import ./trial { Trial }
+
+// Days count from 0, and are places in `dates`.
+pub data Forecast { dates: List<Date>, tracks: List<Track>, ship: Ship }
+
+// `recoverable` is the part of `drifting` that the ship can reach.
+pub data Counts { drifting: Int, grounded: Int, outside: Int, recoverable: Int }
+
+pub fn Forecast.launch(
+  world: World,
+  buoy: Buoy,
+  ship: Ship,
+  dates: [Date],
+  trials: Size,
+  seed: Int,
+) -> Forecast {
+  claim result.tracks.size == trials
+
+  launched = buoy.time.moment()
+  tracks = parallel.filled_by(trials, i => world.follow(Trial(buoy, seed, i), launched, dates))
+  Forecast { dates: copy dates, tracks, ship }
+}
+
+pub fn Forecast.is_recoverable(self, track: Track, day: Size) -> Bool {
+  require day < @dates.size
+
+  claim result == (track.state(day) is :drifting(place) and @ship.can_reach(@dates[day], place))
+
+  // A track that has left the data or grounded, on that day or any before, is never recoverable.
+  claim if any earlier in 0..=day { track.state(earlier) is not :drifting(_) } { not result }
+
+  day < track.afloat.size and @ship.can_reach(@dates[day], track.afloat[day])
+}
+
+pub fn Forecast.counts(self, day: Size) -> Counts {
+  require day < @dates.size
+
+  claim result.drifting + result.grounded + result.outside == @tracks.size
+  claim result.drifting == @tracks.count(track => track.state(day) is :drifting(_))
+  claim result.grounded == @tracks.count(track => track.state(day) is :grounded(_))
+  claim result.outside == @tracks.count(track => track.state(day) is :outside)
+  claim result.recoverable == @tracks.count(track => @is_recoverable(track, day))
+  claim result.recoverable <= result.drifting
+
+  var counts = Counts { drifting: 0, grounded: 0, outside: 0, recoverable: 0 }
+  for track in @tracks {
+    match track.state(day) {
+      :drifting(_) => counts.drifting += 1
+      :grounded(_) => counts.grounded += 1
+      :outside => counts.outside += 1
+    }
+
+    if @is_recoverable(track, day) { counts.recoverable += 1 }
+  }
+
+  counts
+}
+
+// Returns the region of all the trials that are still drifting.
+pub fn Forecast.search_region(self, day: Size) -> Region? {
+  Region.around(@tracks.filter_map(track => track.afloat.get(day)))
+}
+
+// Returns the region of just the trials that the ship can reach.
+pub fn Forecast.recovery_region(self, day: Size) -> Region? {
+  Region.around(@tracks.filter_map(track => {
+    if @is_recoverable(track, day) { track.afloat[day] } else { none }
+  }))
+}

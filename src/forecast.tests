@@ -1,0 +1,50 @@
+import ./coast { Coast, Land }
+import ./field { Field }
+import ./fixtures { august, box, buoy_at, calm, samples, ship_in, spaced }
+import ./sphere { Point }
+
+// A current runs south from the buoy to the grid's edge at 84°N. An island blocks its eastern half,
+// and the ship can go everywhere, even over the island and beyond the grid.
+fn run_south(trials: Size, seed: Int) -> Forecast {
+  world = World {
+    winds: calm(),
+    currents: Field(samples([84.0, 86.0], spaced(-20.0, 5.0, 9), none, p => p.north() * -0.5)),
+    coast: Coast([Land { name: "Isle", polygons: [box(0.0, 15.0, 84.4, 84.5)] }]),
+  }
+
+  ship = ship_in(box(-180.0, 180.0, 60.0, 90.0))
+  Forecast.launch(world, buoy_at(85.0, 0.0), ship, august(6), trials, seed)
+}
+
+test "trials that ground or leave the data aren't recoverable, even where the ship can go" {
+  forecast = run_south(40, 1)
+  expect forecast.counts(0) == Counts { drifting: 40, grounded: 0, outside: 0, recoverable: 40 }
+  last = forecast.counts(5)
+  expect (last.drifting, last.recoverable, last.grounded + last.outside) == (0, 0, 40)
+  expect last.grounded >= 10 and last.outside >= 10
+  expect forecast.search_region(5) is none and forecast.recovery_region(5) is none
+}
+
+test "a seed repeats its tracks, however many trials there are, and another seed doesn't" {
+  expect run_south(3, 7).tracks == run_south(5, 7).tracks[..3]
+  expect run_south(3, 7).tracks.all(track => not run_south(3, 8).tracks.has(track))
+}
+
+test "the search region is of the drifting trials, and the recovery region of those in reach" {
+  (west, east) = (Point.at(80.0, -10.0), Point.at(80.0, 10.0))
+  tracks = [
+    Track { afloat: [west, west] },
+    Track { afloat: [east, east] },
+    Track { afloat: [east], shore: 0 },
+    Track { afloat: [east] },
+  ]
+  forecast = Forecast {
+    dates: august(2),
+    tracks: copy tracks,
+    ship: ship_in(box(0.0, 20.0, 70.0, 85.0)),
+  }
+
+  expect forecast.counts(1) == Counts { drifting: 2, grounded: 1, outside: 1, recoverable: 1 }
+  expect forecast.search_region(1)?.centre.lon == 0.0
+  expect forecast.recovery_region(1) == Region { centre: east, radius_50: 0, radius_90: 0 }
+}
