@@ -6,6 +6,7 @@ import ./region { Region }
 import ./ship { Ship }
 import ./track { Track, World }
 import ./trial { Trial }
+import ./window { Window }
 
 // Days count from 0, and are places in `dates`.
 pub data Forecast { dates: List<Date>, tracks: List<Track>, ship: Ship }
@@ -61,6 +62,23 @@ pub fn Forecast.counts(self, day: Size) -> Counts {
   }
 
   counts
+}
+
+// Returns the most promising run of at most `stay` days.
+pub fn Forecast.best_window(self, stay: Size) -> Window? {
+  require stay >= 1
+
+  window.best(@chances(), @dates.size, stay)
+}
+
+fn Forecast.chances(self) -> List<List<Bool>> {
+  claim result.size == @tracks.size
+  claim every trial, row in result {
+    row.size == @dates.size
+      and every day, has_chance in row { has_chance == @is_recoverable(@tracks[trial], day) }
+  }
+
+  @tracks.map(track => List.filled_by(@dates.size, day => @is_recoverable(track, day)))
 }
 
 // Returns the region of all the trials that are still drifting.

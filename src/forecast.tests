@@ -22,6 +22,7 @@ test "trials that ground or leave the data aren't recoverable, even where the sh
   last = forecast.counts(5)
   expect (last.drifting, last.recoverable, last.grounded + last.outside) == (0, 0, 40)
   expect last.grounded >= 10 and last.outside >= 10
+  expect forecast.best_window(2) == Window { first: 0, last: 1, reached: 40 }
   expect forecast.search_region(5) is none and forecast.recovery_region(5) is none
 }
 
