@@ -1,0 +1,101 @@
+// Puts a forecast into words.
+import unicode { Align }
+import ./coast { Coast }
+import ./forecast { Forecast }
+import ./region { Region }
+
+pub fn write(forecast: Forecast, coast: Coast, stay: Size) -> Text {
+  require forecast.dates.size >= 1, forecast.tracks.size >= 1, stay >= 1
+
+  [daily_table(forecast), risks(forecast, coast), recovery(forecast, stay)].join("\n")
+}
+
+fn daily_table(forecast: Forecast) -> Text {
+  var rows: List<List<Text>> = [
+    ["date", "lat", "lon", "50% km", "90% km", "drifting", "grounded", "outside", "recoverable"],
+  ]
+  for day, date in forecast.dates {
+    var row: List<Text> = ["{date}"]
+    row.extend(region_cells(forecast.search_region(day)))
+    counts = forecast.counts(day)
+    row.extend([
+      "{counts.drifting}",
+      "{counts.grounded}",
+      "{counts.outside}",
+      "{counts.recoverable}",
+    ])
+    rows.push(row)
+  }
+
+  var alignments = List.filled(rows[0].size, Align.right)
+  alignments[0] = :left
+  "At 12:00 UTC, circles about each centre hold 50% and 90% of the drifting trials.\n\n"
+    + unicode.format_table(rows, alignments)
+}
+
+fn region_cells(search: Region?) -> List<Text> {
+  region = search else return ["-", "-", "-", "-"]
+  (lat, lon) = (region.centre.lat.to_fixed(3), region.centre.lon.to_fixed(3))
+  [lat, lon, kilometres(region.radius_50), kilometres(region.radius_90)]
+}
+
+fn risks(forecast: Forecast, coast: Coast) -> Text {
+  last = forecast.dates.size - 1
+  (counts, trials) = (forecast.counts(last), forecast.tracks.size)
+  var text = "Grounding risk by {forecast.dates[last]}: {share(counts.grounded, trials)}\n"
+
+  var by_land = Map<Text, Int>()
+  for track in forecast.tracks {
+    if track.state(last) is :grounded(shore) { by_land.increment(coast.name(shore)) }
+  }
+
+  lands = by_land.entry_list().sorted_by(land => (-land.value, land.key[..]))
+  rows: List<List<Text>> = lands.map(land => ["", land.key, percent(land.value, trials)])
+  text += unicode.format_table(rows, [:left, :left, :right])
+  if counts.outside > 0 {
+    most = percent(counts.grounded + counts.outside, trials)
+    text += "Outside the data: {share(counts.outside, trials)}\n"
+    text += "  Their fate is unknown, so the grounding risk could be as high as {most}.\n"
+  }
+
+  text
+}
+
+fn recovery(forecast: Forecast, stay: Size) -> Text {
+  window = forecast.best_window(stay)
+    else return "No recovery window: no drifting trial comes within the ship's reach.\n"
+  trials = forecast.tracks.size
+  days = List.filled_by(window.last - window.first + 1, i => window.first + i)
+  day = days.max_by(each_day => (forecast.counts(each_day).recoverable, -each_day))
+    else panic("a window has a day")
+  region = forecast.recovery_region(day) else panic("a window has a recoverable trial")
+  centre = "lat {region.centre.lat.to_fixed(3)}, lon {region.centre.lon.to_fixed(3)}"
+  var text = """
+    Best recovery window: {forecast.dates[window.first]} to {forecast.dates[window.last]}
+      In reach on at least one day: {share(window.reached, trials)}
+      Best day: {forecast.dates[day]}, with {share(forecast.counts(day).recoverable, trials)}
+      That day, 90% of those are within {kilometres(region.radius_90)} km of {centre}.
+
+    """
+  leaving = forecast.tracks.count(track => {
+    track.state(forecast.dates.size - 1) is :outside
+      and days.any(each_day => forecast.is_recoverable(track, each_day))
+  })
+
+  if leaving > 0 {
+    text += "  In reach in the window, but outside the data later: {share(leaving, trials)}\n"
+  }
+
+  text
+}
+
+fn kilometres(hectometres: Int) -> Text { "{hectometres / 10}.{hectometres % 10}" }
+
+fn share(count: Int, trials: Int) -> Text { "{percent(count, trials)} ({count} of {trials})" }
+
+// Only none is shown as 0%, and only all as 100%, so a small risk isn't rounded away.
+fn percent(count: Int, trials: Int) -> Text {
+  if count > 0 and 1000 * count < trials { return "<0.1%" }
+  if count < trials and 1000 * count > 999 * trials { return ">99.9%" }
+  "{(100.0 * F64(count) / F64(trials)).to_fixed(1)}%"
+}
