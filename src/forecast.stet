@@ -19,9 +19,11 @@ pub fn Forecast.launch(
   buoy: Buoy,
   ship: Ship,
   dates: [Date],
-  trials: Size,
+  trials: Int,
   seed: Int,
 ) -> Forecast {
+  require trials >= 0
+
   claim result.tracks.size == trials
 
   launched = buoy.time.moment()
@@ -65,7 +67,7 @@ pub fn Forecast.counts(self, day: Size) -> Counts {
 }
 
 // Returns the most promising run of at most `stay` days.
-pub fn Forecast.best_window(self, stay: Size) -> Window? {
+pub fn Forecast.best_window(self, stay: Int) -> Window? {
   require stay >= 1
 
   window.best(@chances(), @dates.size, stay)

@@ -14,7 +14,7 @@ import ./schedule
 import ./ship { Ship }
 import ./track { World }
 
-type Count = Size where it >= 1, "must be at least 1"
+type Count = Int where it >= 1
 
 // Forecasts where an ice buoy will drift, and where and when a ship could recover it.
 data Options {

@@ -4,7 +4,7 @@ import ./coast { Coast }
 import ./forecast { Forecast }
 import ./region { Region }
 
-pub fn write(forecast: Forecast, coast: Coast, stay: Size) -> Text {
+pub fn write(forecast: Forecast, coast: Coast, stay: Int) -> Text {
   require forecast.dates.size >= 1, forecast.tracks.size >= 1, stay >= 1
 
   [daily_table(forecast), risks(forecast, coast), recovery(forecast, stay)].join("\n")
@@ -61,7 +61,7 @@ fn risks(forecast: Forecast, coast: Coast) -> Text {
   text
 }
 
-fn recovery(forecast: Forecast, stay: Size) -> Text {
+fn recovery(forecast: Forecast, stay: Int) -> Text {
   window = forecast.best_window(stay)
     else return "No recovery window: no drifting trial comes within the ship's reach.\n"
   trials = forecast.tracks.size

@@ -6,7 +6,9 @@ import ./track { noon }
 // Returns the dates from the first noon that isn't before `launched`. There are `days` of them, or
 // if that's none, as many as have their noon within the data. `ends` has when each grid ends, and
 // leaves out a steady one.
-pub fn dates(launched: Moment, ends: [Moment], days: Size?) -> List<Date> {
+pub fn dates(launched: Moment, ends: [Moment], days: Int?) -> List<Date> {
+  require (days else 1) >= 1
+
   first = (launched - 12h).round_up(24h) + 12h
   count = days else days_covered(first, ends)
   if count > (noon(Date { year: 9999, month: 12, day: 31 }) + 24h - first) / 24h {

@@ -17,7 +17,7 @@ test "the forecast lasts until the first grid ends, unless its days are given" {
 test "a forecast with no days, no end or no such dates is refused" {
   expect dates(first_noon, [first_noon - 1s], none) fails Problem { .. }
   expect dates(first_noon, [], none) fails Problem { .. }
-  expect dates(first_noon, [], 1 << 56) fails Problem { .. }
+  expect dates(first_noon, [], Int.max_value()) fails Problem { .. }
   expect dates(moment("9999-12-31T12:00:00Z"), [], 1) == [date("9999-12-31")]
   expect dates(moment("9999-12-31T12:00:01Z"), [], 1) fails Problem { .. }
 }

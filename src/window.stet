@@ -16,7 +16,7 @@ pub spec fn reached(chances: [List<Bool>], first: Int, last: Int) -> Int {
 
 // Returns the run of at most `stay` days that reaches the most trials, or none if no day reaches
 // any. A tie goes to the run with the most chances in all, and then to the earliest.
-pub fn best(chances: [List<Bool>], days: Size, stay: Size) -> Window? {
+pub fn best(chances: [List<Bool>], days: Size, stay: Int) -> Window? {
   require stay >= 1, chances.all(row => row.size == days)
 
   claim (result is none) == every day in 0..days { reached(chances, day, day) == 0 }
@@ -45,7 +45,7 @@ pub fn best(chances: [List<Bool>], days: Size, stay: Size) -> Window? {
 }
 
 // Returns the `stay` days from `start`, without any days at either end that have no chance.
-fn useful_part(chances: [List<Bool>], daily: [Int], start: Size, stay: Size) -> Window {
+fn useful_part(chances: [List<Bool>], daily: [Int], start: Size, stay: Int) -> Window {
   proved require stay >= 1 and start < daily.size
   proved require every row in chances { row.size == daily.size }
   proved require every day, count in daily { count == reached(chances, day, day) }
@@ -57,7 +57,7 @@ fn useful_part(chances: [List<Bool>], daily: [Int], start: Size, stay: Size) -> 
     reached(chances, start, end) <= result.reached
   }
 
-  limit = min(start + stay, daily.size)
+  limit = start + min(stay, daily.size - start)
   var first = start, last = limit - 1
   while first < last and daily[first] == 0 { first += 1 }
   while first < last and daily[last] == 0 { last -= 1 }

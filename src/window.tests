@@ -1,5 +1,5 @@
 // Each trial has a letter for each day: R if it's recoverable, and . if not.
-fn best_of(trials: [Text], stay: Size) -> Window? {
+fn best_of(trials: [Text], stay: Int) -> Window? {
   best(trials.map(letters => letters.bytes.map(letter => letter == 'R')), 6, stay)
 }
 
@@ -13,7 +13,7 @@ test "a tie goes to the most chances, and then to the earliest" {
 }
 
 test "a window neither begins nor ends with a day that has no chance" {
-  expect best_of([".R....", "...R.."], each(3, 5, 1 << 56))
+  expect best_of([".R....", "...R.."], each(3, 5, Int.max_value()))
     == Window { first: 1, last: 3, reached: 2 }
 }
 
