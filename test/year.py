@@ -1,0 +1,47 @@
+#!/usr/bin/env python3
+"""Runs the built program, $PROGRAM, at full size, and checks the rules on what it prints.
+
+That's 5,000 trials for a year, on 700,000 rows of wind and a coast with 200,000 corners.
+"""
+import json
+import os
+import subprocess
+import sys
+from math import cos, sin, tau
+from pathlib import Path
+
+TRIALS = 5000
+
+
+def write_features(name, features):
+    Path(name).write_text(json.dumps({"features": features}))
+
+
+def ragged_oval(lat, lon, radius, corners, **properties):
+    ring = []
+    for angle in (tau * i / corners for i in range(corners)):
+        reach = radius * (1 + 0.2 * sin(200 * angle))
+        ring.append([lon + 5 * reach * cos(angle), lat + reach * sin(angle)])
+    return {"properties": properties, "geometry": {"type": "Polygon", "coordinates": [ring]}}
+
+
+make_grids = Path(__file__).parent.parent / "example" / "make_grids.py"
+subprocess.check_call([sys.executable, make_grids, "365", "6", "2", "10", "66"])
+write_features("coast", [ragged_oval(72 + i % 3, 18 * i - 180, 0.4, 10_000) for i in range(20)])
+write_features("ship", [ragged_oval(68, 0, 8, 1000, **{"from": "2027-08-01", "to": "2028-08-01"})])
+Path("buoy").write_text('{"time": "2027-08-01T06:00:00Z", "lat": 76, "lon": 179}')
+
+arguments = "--buoy buoy --winds winds.csv --currents currents.csv --coast coast --ship ship"
+command = [os.environ["PROGRAM"], *arguments.split(), "--trials", str(TRIALS), "--window", "30"]
+report = subprocess.check_output(command, text=True)
+days = [list(map(int, line.split()[5:])) for line in report.splitlines() if line.startswith("202")]
+
+assert len(days) == 365
+for before, (drifting, grounded, outside, recoverable) in zip([[TRIALS, 0, 0]] + days, days):
+    assert drifting + grounded + outside == TRIALS
+    assert grounded >= before[1] and outside >= before[2]
+    assert recoverable <= drifting
+
+# Every fate came about, so those checks weren't idle.
+assert all(any(day[column] > 0 for day in days) for column in range(4))
+assert "Best recovery window" in report
