@@ -18,3 +18,24 @@
 5. The ship is only sent where and when it can go, and no other window reaches more trials.
 6. A search region holds at least the share of the drifting trials that it says it does.
 7. The same files and seed give the same forecast.
+
+## Other rules
+- The first day is that of the first noon UTC that isn't before the fix. A trial is only looked for at
+  noon, so one that crosses the ship's area between two noons isn't counted.
+- A step lasts at most an hour. The data is checked at its middle and end, and the coast along all of it.
+- A trial that starts on land is grounded, and one that starts off the grids is outside. Neither is an
+  error. With `--days`, trials that outlast the grids are outside.
+- Without `--days`, it's an error if both grids are steady, or if one ends before the first noon.
+- A tie between windows goes to the one whose daily `recoverable` counts add up to more, and then to the
+  earliest. A window never begins or ends on a day with no chance, so it may be shorter than `--window`.
+- A grid is refused if a spacing on any axis is over 1.5 times those beside it, as that means rows were
+  dropped. Longitudes may have one such gap, which is the grid's edge. With none, the grid circles the globe.
+- A grid that circles the globe covers a pole if its last row is less than one spacing from it. The
+  velocity there is that row's mean, or blank if any of the row is.
+- A grid point may be repeated, as at -180 and 180, only with the same velocity.
+- A wind's part over 150 m/s or a current's over 10 m/s is refused, as a fill value or a wrong unit. So
+  are far-fetched numbers and unknown names in the buoy's file.
+- A polygon's edges are straight in longitude and latitude, and go the shorter way round, except that
+  a side of a box from -180 to 180 goes all the way. A ring that circles the globe holds the nearer
+  pole. Lines and points are refused.
+- Only none of the trials is printed as 0.0%, and only all of them as 100.0%.

@@ -74,3 +74,27 @@ dates and are both included. A polygon may cross the date line or circle the pol
 The ice is in free drift: it doesn't jam against other ice, melt or feel tides, so near a coast or in
 winter pack it moves too freely. The percentages are shares of the trials, and only as good as the
 errors that you give. Nothing here has been compared with a real buoy's track.
+
+## How sure it is
+**Proved,** for every run that finishes:
+- Each day's counts of drifting, grounded and outside are those of the tracks, and total the number
+  launched.
+- A trial is recoverable exactly when it's drifting and one of the ship's areas has both its place
+  and that date. From the day that it's grounded or outside the data, it never is.
+- A trial is drifting only at a noon and a place for which both grids give a velocity. No step that
+  leaves it afloat ends without data, or meets a coast that the search finds.
+- No run of days that the ship could stay reaches more trials than the chosen window, and there's no
+  window only if no trial is ever recoverable.
+- A circle holds at least its share of the places that it's drawn around, and is the smallest about
+  its centre that does, to 100 m.
+
+Those proofs rely on the grid lookup, the polygon searches and the distance formula, which are only
+tested.
+
+**Only tested:** that no track jumps at the date line or the pole, against tracks that are known
+exactly; the balance of forces, also against a separate model with inertia; the trials' scatter and
+that a seed repeats; reading the files; which places go into a circle; ties between windows; and the
+printed report.
+
+On four cores, a year of six-hourly winds at 1° (a 500 MB file) and a coast with a million corners
+take 4 s and 1.9 GB for 1,000 trials, and 13 s for 20,000.
