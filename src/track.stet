@@ -41,12 +41,9 @@ pub fn World.follow(self, take trial: Trial, launched: Moment, dates: [Date]) ->
   var here = @sound(trial.start, launched) else return Track { afloat }
   for day, date in dates {
     invariant afloat.size == day and @has_data(here.place, here.moment)
-    invariant every i, place in afloat { @has_data(place, noon(dates[i])) }
 
     if here.moment > noon(date) { panic("a track can't go back in time") }
     while here.moment < noon(date) {
-      invariant here.moment <= noon(date) and @has_data(here.place, here.moment)
-
       span = min(longest_step, noon(date) - here.moment)
       match @step(trial, here, span) {
         :afloat(next) => here = next

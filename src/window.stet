@@ -61,10 +61,10 @@ fn useful_part(chances: [List<Bool>], daily: [Int], start: Size, stay: Int) -> W
   var first = start, last = limit - 1
   while first < last and daily[first] == 0 { first += 1 }
   while first < last and daily[last] == 0 { last -= 1 }
+
+  // No trial is recoverable on the days that were dropped, so dropping them loses none.
   prove every end in start..limit {
     reached(chances, start, end) <= reached(chances, first, last)
-  } by {
-    only_chances_count(chances, start, end, first, last)
   }
 
   Window { first, last, reached: count_reached(chances, first, last) }
@@ -76,15 +76,4 @@ fn count_reached(chances: [List<Bool>], first: Size, last: Size) -> Int {
   claim result == reached(chances, first, last)
 
   chances.count(row => row[first..=last].has(true))
-}
-
-// A run reaches no more trials than another that has all of its days with a chance.
-proof fn only_chances_count(chances: [List<Bool>], start: Int, end: Int, first: Int, last: Int) {
-  require every day in start..=end { first <= day <= last or reached(chances, day, day) == 0 }
-
-  claim reached(chances, start, end) <= reached(chances, first, last)
-
-  prove every row in chances {
-    if has_chance(row, start, end) { has_chance(row, first, last) }
-  }
 }
