@@ -92,9 +92,9 @@ Those proofs rely on the grid lookup, the polygon searches and the distance form
 tested.
 
 **Only tested:** that no track jumps at the date line or the pole, against tracks that are known
-exactly; the balance of forces, also against a separate model with inertia; the trials' scatter and
-that a seed repeats; reading the files; which places go into a circle; ties between windows; and the
-printed report.
+exactly; that a track goes on until it meets land or a lack of data; the balance of forces, also
+against a separate model with inertia; the trials' scatter, and that a seed repeats; reading the
+files; which places go into a circle; ties between windows; and the printed report.
 
 On four cores, a year of six-hourly winds at 1° (a 500 MB file) and a coast with a million corners
 take 4 s and 1.9 GB for 1,000 trials, and 13 s for 20,000.

@@ -87,6 +87,10 @@ fn World.step(self, trial: Trial, from: Sounding, span: Duration) -> Step {
 
 // The whole line is tested against the coast, so that a step can't hop over a spit of land.
 fn World.arrive(self, from: Point, to: Point, moment: Moment) -> Step {
+  // A trial never ends without cause.
+  claim if result is :grounded(shore) { @coast.shore_met(from, to) == shore }
+  claim (result is :outside) == (@coast.shore_met(from, to) is none and not @has_data(to, moment))
+
   if @coast.shore_met(from, to) is some(shore) { return :grounded(shore) }
   :afloat(@sound(to, moment) else return :outside)
 }

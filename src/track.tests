@@ -1,3 +1,4 @@
+import math
 import vectors { vec3 }
 import ./buoy { Buoy }
 import ./coast { Land }
@@ -97,4 +98,22 @@ test "a track is outside once either grid's times run out" {
 
   track = world.track_of(buoy_at(80.0, 0.0), 5)
   expect track.state(2) is :drifting(_) and track.state(3) == :outside
+}
+
+// Returns the standard deviation in each direction, in metres, after drifting in a dead calm.
+fn scatter(buoy: Buoy, days: Size) -> F64 {
+  (world, fix) = (carried_by(calm()), Point.at(buoy.lat, buoy.lon))
+  ends = List.filled_by(400, seed => world.track_of(buoy, days + 1, seed).afloat[days])
+  (math.sum_of(ends, end => end.distance(fix).powi(2)) / 800.0).sqrt()
+}
+
+test "errors in the grids spread the tracks as theory says, at the pole as elsewhere" {
+  exact = exact_buoy_at(each(90.0, 80.0), 180.0)
+
+  // After one memory T, Taylor's formula gives σ T √(2/e). An error that never faded would give σ
+  // T.
+  expect scatter(Buoy { ..exact, current_error: 0.02 }, 10).is_near(14_820.0, 1000.0)
+
+  // Thin ice moves at 1.95% of the wind, and one day is half of that error's memory.
+  expect scatter(Buoy { ..exact, wind_error: 2.0, ice_thickness_m: 0.0 }, 1).is_near(3110.0, 200.0)
 }
