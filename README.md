@@ -98,3 +98,4 @@ files; which places go into a circle; ties between windows; and the printed repo
 
 On four cores, a year of six-hourly winds at 1° (a 500 MB file) and a coast with a million corners
 take 4 s and 1.9 GB for 1,000 trials, and 13 s for 20,000.
+Each trial keeps about 50 bytes a day, and a run that memory can't hold stops with exit code 102.
