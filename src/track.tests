@@ -62,6 +62,28 @@ test "the first day is reached in short steps from a fix at any time" {
   expect track.afloat[0].distance(Point.at(85.0, 0.0)).is_near(3000.0, 1.0)
 }
 
+// The surge peaks at 0.5 m/s, and is gone an hour before and after. Steps of an hour add that up
+// exactly, and longer ones miss it or make too much of it.
+test "a surge at any hour of the day carries the buoy as far as it should" {
+  (buoy, peak) = (exact_buoy_at(80.0, 0.0), each(1..24))
+  currents = Field(
+    List
+      .filled_by(25, hour => {
+        speed = if hour == peak { 0.5 } else { 0.0 }
+        samples(
+          [79.0, 81.0],
+          [-1.0, 0.0, 1.0],
+          buoy.time.moment() + 1h * hour,
+          p => p.north() * speed,
+        )
+      })
+      .flat_map(frame => frame)
+  )
+
+  end = carried_by(currents).track_of(buoy, 2).afloat[1]
+  expect end.distance(Point.at(80.0, 0.0)).is_near(1800.0, 0.5)
+}
+
 test "a spit a metre wide stops a track that moves 1.8 km a step" {
   spit = Land { name: "Spit", polygons: [box(-5.0, 5.0, 84.0, 84.00001)] }
   track = carried_by(transpolar_stream(), [spit]).track_of(exact_buoy_at(85.0, 0.0), 6)
@@ -84,6 +106,15 @@ test "a track that crosses a blank between two noons stays outside" {
   track = carried_by(currents).track_of(exact_buoy_at(85.0, 0.0), 3)
   expect track.afloat.size == 1
   expect track.state(each(1, 2)) == :outside
+}
+
+// The first step ends at 84.9838°N, and the blank's cells are from 84.990 to 84.994.
+test "a track is outside if only the middle of a step lacks data" {
+  currents = Field(samples(spaced(84.5, 0.002, 252), [-1.0, 1.0], none, place => {
+    if place.lat.is_near(84.992, 0.0001) { none } else { place.north() * -0.5 }
+  }))
+
+  expect carried_by(currents).track_of(exact_buoy_at(85.0, 0.0), 2).state(1) == :outside
 }
 
 test "a track is outside once either grid's times run out" {
