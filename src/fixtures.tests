@@ -3,6 +3,7 @@ import time
 import ./areas { Areas, Polygon, Position }
 import ./buoy { Buoy }
 import ./field { Field, Sample }
+import ./leg { Leg }
 import ./ship { Ship, Zone }
 import ./sphere { Latitude, Longitude, Point, Vector }
 
@@ -71,4 +72,10 @@ pub fn calm() -> Field { arctic(_ => Vector.zero()) }
 // Returns a ship that can reach one area for the whole of 2027.
 pub fn ship_in(area: Polygon) -> Ship {
   Ship { zones: [Zone { from: date("2027-01-01"), to: date("2027-12-31"), areas: Areas([area]) }] }
+}
+
+// Returns a leg that takes the hour after noon on 1 August 2027.
+pub fn leg_between(from: Point, to: Point) -> Leg {
+  start = moment("2027-08-01T12:00:00Z")
+  Leg { from, to, start, end: start + 1h }
 }
