@@ -22,7 +22,7 @@
 ## Other rules
 - The first day is that of the first noon UTC that isn't before the fix. A trial is only looked for at
   noon, so one that crosses the ship's area between two noons isn't counted.
-- A step lasts at most an hour. The data is checked at its middle and end, and the coast along all of it.
+- A step lasts at most an hour. The data and the coast are both checked along all of it.
 - A trial that starts on land is grounded, and one that starts off the grids is outside. Neither is an
   error. With `--days`, trials that outlast the grids are outside.
 - Without `--days`, it's an error if both grids are steady, or if one ends before the first noon.

@@ -52,6 +52,12 @@ pub fn Axis.locate(self, value: Int) -> Between? {
   Between { below: above - 1, above, fraction: F64(value - low) / F64(high - low) }
 }
 
+// Returns the places of the first and last ticks that the values from `low` to `high` depend on, or
+// none if any of those values is beyond an end.
+pub fn Axis.span(self, low: Int, high: Int) -> (Int, Int)? {
+  ((try @locate(low)).below, (try @locate(high)).above)
+}
+
 // Adds a tick beyond either end, if it's nearer to that end than the end's own neighbour is.
 pub fn Axis.extend_if_near(edit self, tick: Int) {
   require @ticks.size >= 2

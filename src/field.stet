@@ -4,6 +4,7 @@
 // near a pole, where those directions differ greatly from one grid point to the next.
 import time
 import ./axis { Axis, Between }
+import ./leg { Bounds }
 import ./problem { Problem }
 import ./sphere { Latitude, Longitude, Point, Vector }
 
@@ -147,9 +148,13 @@ fn Field.locate(self, place: Point, moment: Moment) -> (Between, Between, Betwee
     none => Between { below: 0, above: 0, fraction: 0.0 }
   }
 
-  west = @lons.ticks[0]
-  lon = west + (to_ticks(place.lon) - west).floor_mod(full_circle)
-  (frame, try @lats.locate(to_ticks(place.lat)), try @lons.locate(lon))
+  (frame, try @lats.locate(to_ticks(place.lat)), try @lons.locate(@unrolled(place.lon)))
+}
+
+// Returns a longitude in ticks, within the one turn that begins at the grid's first column.
+fn Field.unrolled(self, lon: F64) -> Int {
+  seam = @lons.ticks[0]
+  seam + (to_ticks(lon) - seam).floor_mod(full_circle)
 }
 
 // Returns the horizontal velocity, or none outside the data: beyond the grid's edges or its times,
@@ -162,6 +167,32 @@ pub fn Field.velocity(self, place: Point, moment: Moment) -> Vector? {
 
 fn blend(between: Between, value_at: fn(Int) -> Vector?) -> Vector? {
   (try value_at(between.below)).mix(try value_at(between.above), between.fraction)
+}
+
+// Whether there's a velocity everywhere in the box, at every moment from `start` to `end`.
+pub fn Field.covers(self, bounds: Bounds, start: Moment, end: Moment) -> Bool {
+  frames = match @times {
+    some(times) => times.span(start.ms(), end.ms()) else return false
+    none => (0, 0)
+  }
+
+  rows = @lats.span(to_ticks(bounds.south), to_ticks(bounds.north)) else return false
+  (west, east, seam) = (@unrolled(bounds.west), @unrolled(bounds.east), @lons.ticks[0])
+  if west <= east { return @is_filled(frames, rows, west, east) }
+  @is_filled(frames, rows, west, seam + full_circle) and @is_filled(frames, rows, seam, east)
+}
+
+fn Field.is_filled(self, frames: (Int, Int), rows: (Int, Int), west: Int, east: Int) -> Bool {
+  columns = @lons.span(west, east) else return false
+  for frame in frames.0..=frames.1 {
+    for row in rows.0..=rows.1 {
+      for column in columns.0..=columns.1 {
+        if @nodes[@index(frame, row, column)] is none { return false }
+      }
+    }
+  }
+
+  true
 }
 
 // Returns the time of the last data, or none if the field is steady.

@@ -62,6 +62,42 @@ test "a blank point takes the four cells around it out of the data" {
   expect field.has_data(each(78.0, 82.0), 0.0) and field.has_data(80.0, each(-10.0, 10.0))
 }
 
+type Third = Int where 0 <= it <= 2
+type Twelfth = Int where 0 <= it <= 11
+type Half = Int where -1 <= it <= 5
+
+// The box's sides, and the places that are tried in it, are on the grid's lines and between them.
+test "a box is covered exactly if there's a velocity all through it" (
+  blanks: List<(Third, Third, Twelfth)>,
+  is_global: Bool,
+  seam: Twelfth,
+  times: (Half, Half),
+  lats: (Half, Half),
+  west: u8,
+  width: Twelfth,
+) {
+  lons = spaced(30.0 * F64(seam) - 330.0, 30.0, if is_global { 12 } else { 11 })
+  var given = [0, 1, 2].flat_map(n => eastward([70.0, 72.0, 74.0], lons, any_time + 2h * n))
+  for (frame, row, column) in blanks.first_items(3) {
+    given[(frame * 3 + row) * lons.size + column % lons.size].velocity = none
+  }
+
+  field = Field(given)
+  moments =
+    List.filled_by((times.1 - times.0).abs() + 1, i => any_time + 1h * (min(times.0, times.1) + i))
+  parallels = spaced(70.0 + F64(min(lats.0, lats.1)), 1.0, (lats.1 - lats.0).abs() + 1)
+  meridians = List.filled_by(width + 1, i => F64((Int(west) + i) % 24 * 15 - 180))
+  bounds = Bounds {
+    west: meridians[0],
+    east: meridians[width],
+    south: parallels[0],
+    north: parallels[parallels.size - 1],
+  }
+
+  expect field.covers(bounds, moments[0], moments[moments.size - 1])
+    == moments.all(at => parallels.all(lat => meridians.all(lon => field.has_data(lat, lon, at))))
+}
+
 test "what isn't a whole grid is refused" {
   whole = eastward([70.0, 71.0], [0.0, 1.0])
   expect refusal(whole + whole) == "accepted"

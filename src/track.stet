@@ -2,10 +2,14 @@
 import time { Date }
 import ./coast { Coast }
 import ./field { Field }
+import ./leg { Leg }
 import ./sphere { Point, Vector }
 import ./trial { Trial }
 
 const longest_step = 1h
+
+// How finely a step is searched for a lack of data. Ice moves well under a millimetre in this time.
+const shortest_part = 1ms
 
 pub data World { winds: Field, currents: Field, coast: Coast }
 
@@ -80,19 +84,43 @@ fn World.step(self, trial: Trial, from: Sounding, span: Duration) -> Step {
 
   halfway = from.place.moved(from.velocity(trial) * (span / 2).float_seconds())
   middle = @sound(halfway, from.moment + span / 2)
-    else return @arrive(from.place, halfway, from.moment + span / 2)
+    else return @arrive(from, halfway, from.moment + span / 2)
   to = from.place.moved(middle.velocity(trial) * span.float_seconds())
-  @arrive(from.place, to, from.moment + span)
+  @arrive(from, to, from.moment + span)
 }
 
-// The whole line is tested against the coast, so that a step can't hop over a spit of land.
-fn World.arrive(self, from: Point, to: Point, moment: Moment) -> Step {
+// The whole line is tested, so that a step can't hop over a spit of land or a blank cell's corner.
+fn World.arrive(self, from: Sounding, to: Point, moment: Moment) -> Step {
   // A trial never ends without cause.
-  claim if result is :grounded(shore) { @coast.shore_met(from, to) == shore }
-  claim (result is :outside) == (@coast.shore_met(from, to) is none and not @has_data(to, moment))
+  claim if result is :grounded(shore) { @coast.shore_met(from.place, to) == shore }
+  claim (result is :outside)
+    == (@coast.shore_met(from.place, to) is none
+      and (@leaves_data(Leg { from: from.place, to, start: from.moment, end: moment })
+        or not @has_data(to, moment)))
 
-  if @coast.shore_met(from, to) is some(shore) { return :grounded(shore) }
+  if @coast.shore_met(from.place, to) is some(shore) { return :grounded(shore) }
+  if @leaves_data(Leg { from: from.place, to, start: from.moment, end: moment }) { return :outside }
   :afloat(@sound(to, moment) else return :outside)
+}
+
+// A box holds more than its leg does. So where one lacks data, this goes on in shorter parts, until
+// it has got past or the part is too short to split.
+fn World.leaves_data(self, leg: Leg) -> Bool {
+  var reached = leg.start, stride = leg.end - leg.start
+  while reached < leg.end {
+    part = leg.part(reached, min(reached + stride, leg.end))
+    bounds = part.bounds()
+    if @winds.covers(bounds, part.start, part.end)
+        and @currents.covers(bounds, part.start, part.end) {
+      reached = part.end
+      stride *= 2
+    } else {
+      if part.end - part.start <= shortest_part { return true }
+      stride = (part.end - part.start) / 2
+    }
+  }
+
+  false
 }
 
 fn Sounding.velocity(self, trial: Trial) -> Vector { trial.velocity(@place, @wind, @current) }

@@ -117,6 +117,38 @@ test "a track is outside if only the middle of a step lacks data" {
   expect carried_by(currents).track_of(exact_buoy_at(85.0, 0.0), 2).state(1) == :outside
 }
 
+// Returns a world with a current to the north-east, in which one grid is blank at 85°N 0°E. That
+// takes out the cells from 84.9°N to 85.1°N, and from 1°W to 1°E.
+fn one_blank(is_in_winds: Bool) -> World {
+  grid = Field(samples(spaced(84.0, 0.1, 21), spaced(-10.0, 1.0, 21), none, place => {
+    if place.lat.is_near(85.0, 0.001) and place.lon == 0.0 { return none }
+    if is_in_winds { Vector.zero() } else { (place.east() + place.north()) * 0.3 }
+  }))
+
+  if not is_in_winds { return carried_by(grid) }
+  World { ..carried_by(arctic(place => (place.east() + place.north()) * 0.3)), winds: grid }
+}
+
+// From these three longitudes, the track is in the blank for 440 m, for 70 m, and misses it by 15
+// m.
+test "a track that cuts the corner of a blank cell is outside, and one that just misses it isn't" {
+  world = one_blank(each(true, false))
+  expect world.track_of(exact_buoy_at(84.86, each(0.52, 0.547)), 2).state(1) == :outside
+  expect world.track_of(exact_buoy_at(84.86, 0.554), 2).state(1) is :drifting(_)
+}
+
+test "a track is outside if the data is blank for a few minutes of a step" {
+  buoy = exact_buoy_at(80.0, 0.0)
+  blank = each(3, 9)
+  frames = List.filled_by(13, i => {
+    at = buoy.time.moment() - 1h + 5m * i
+    samples([79.0, 81.0], [-9.0, 9.0], at, _ => if i == blank { none } else { Vector.zero() })
+  })
+
+  world = carried_by(Field(frames.flat_map(frame => frame)))
+  expect world.follow(Trial(buoy, 1, 0), buoy.time.moment() - 1h, august(1)).state(0) == :outside
+}
+
 test "a track is outside once either grid's times run out" {
   start = buoy_at(80.0, 0.0).time.moment()
   frames = [start, start + 48h]
