@@ -22,7 +22,8 @@
 ## Other rules
 - The first day is that of the first noon UTC that isn't before the fix. A trial is only looked for at
   noon, so one that crosses the ship's area between two noons isn't counted.
-- A step lasts at most an hour. The data and the coast are both checked along all of it.
+- A step lasts at most an hour, and follows a great circle. It ends at the first land or lack of data
+  that's anywhere along it, to within a millisecond's drift. Touching a coast counts as grounding.
 - A trial that starts on land is grounded, and one that starts off the grids is outside. Neither is an
   error. With `--days`, trials that outlast the grids are outside.
 - Without `--days`, it's an error if both grids are steady, or if one ends before the first noon.

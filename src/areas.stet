@@ -1,6 +1,7 @@
 // Polygons on the globe, indexed so that a detailed coastline is quick to search.
 import vectors { vec2 }
 import ./edge { Corner, Edge }
+import ./leg { Bounds }
 import ./sphere { Latitude, Longitude, Point }
 
 pub data Position { lon: Longitude, lat: Latitude }
@@ -82,7 +83,7 @@ fn Tree.of(edit borders: [Border]) -> Tree {
 
 // Visits every border that enters the box from `low` to `high`, and some that are near it.
 fn Tree.each_near(self, low: Corner, high: Corner, visit: fn(Border)) {
-  if high.x < @low.x or low.x > @high.x or high.y < @low.y or low.y > @high.y { return }
+  if not edge.boxes_overlap(@low, @high, low, high) { return }
   for border in @borders { visit(border) }
   for branch in @branches { branch.each_near(low, high, visit) }
 }
@@ -104,19 +105,13 @@ pub fn Areas.polygon_at(self, place: Point) -> Int? {
   none
 }
 
-// Returns the polygon whose border a short step meets first.
-pub fn Areas.first_met(self, from: Point, to: Point) -> Int? {
-  var first: Int? = none, nearest = F64.infinity(), pieces_done = 0.0
-  turn = edge.shorter_turn(from.lon, to.lon)
-  edge.each_piece(vec2(from.lon, from.lat), vec2(to.lon, to.lat), turn, piece => {
-    @borders.each_near(piece.from.min(piece.to), piece.from.max(piece.to), border => {
-      if piece.meeting(border.edge) is some(along) and pieces_done + along < nearest {
-        nearest = pieces_done + along
-        first = border.polygon
-      }
+// Returns the first polygon that has some of its border in the box.
+pub fn Areas.border_in(self, bounds: Bounds) -> Int? {
+  var first: Int? = none
+  bounds.each_piece((low, high) => {
+    @borders.each_near(low, high, border => {
+      if border.edge.enters(low, high) { first = min(first else border.polygon, border.polygon) }
     })
-
-    pieces_done += 1.0
   })
 
   first

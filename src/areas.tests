@@ -1,4 +1,4 @@
-import ./fixtures { box, polygon, spaced }
+import ./fixtures { box, leg_between, polygon, spaced }
 
 fn Areas.has(self, lat: F64, lon: F64) -> Bool { @polygon_at(Point.at(lat, lon)) is not none }
 
@@ -39,12 +39,15 @@ test "a hole is outside, and an overlap is inside" {
   expect [1.0, 4.0, 8.5, 10.0].map(lon => areas.polygon_at(Point.at(74.0, lon))) == [0, none, 0, 1]
 }
 
-test "a step meets the nearer of two thin islands, even over the date line" {
-  areas = Areas([box(179.998, 179.999, 70.0, 71.0), box(-179.999, -179.998, 70.0, 71.0)])
-  (west, east) = (Point.at(70.5, 179.99), Point.at(70.5, -179.99))
-  expect areas.first_met(west, east) == 0 and areas.first_met(east, west) == 1
-  expect areas.first_met(Point.at(71.5, 179.99), Point.at(71.5, -179.99)) is none
-  expect Areas([]).first_met(west, east) is none and not Areas([]).has(70.0, 0.0)
+test "a border is found in a box that it enters or touches, and not in one that it only passes" {
+  areas = Areas([polygon([(178.0, 70.0), (-178.0, 70.0), (-178.0, 74.0)])])
+  expect areas.border_in(Bounds { west: 179.9, east: -179.9, south: 72.05, north: 73.0 }) == 0
+  expect areas.border_in(Bounds { west: 179.9, east: -179.9, south: 71.0, north: 71.95 }) == 0
+  expect areas.border_in(Bounds { west: 178.0, east: 179.0, south: 71.0, north: 72.0 }) == 0
+  expect areas.border_in(Bounds { west: 179.9, east: -179.9, south: 72.15, north: 73.0 }) is none
+  expect areas.border_in(Bounds { west: 179.9, east: -179.9, south: 71.0, north: 71.85 }) is none
+  expect Areas([]).border_in(Bounds { west: 0.0, east: 9.0, south: 70.0, north: 80.0 }) is none
+  expect not Areas([]).has(70.0, 0.0)
 }
 
 type Tenths = Int where 0 <= it <= 200
@@ -64,7 +67,7 @@ test "many boxes around the date line match a plain search" (
 
   // There's no way into a box but over its border.
   if areas.polygon_at(start) != areas.polygon_at(end) {
-    expect areas.first_met(start, end) is not none
+    expect areas.border_in(leg_between(start, end).bounds()) is not none
   }
 }
 

@@ -2,6 +2,7 @@
 import ./areas { Areas, Polygon }
 import ./field { Sample }
 import ./geojson
+import ./leg { Bounds }
 import ./sphere { Point }
 
 // A shore is known by its polygon's number, and `names` has the name of each.
@@ -27,8 +28,8 @@ pub fn Coast.name(self, shore: Int) -> Str { @names[shore] }
 // Returns the shore of the land that a place is on, or none at sea.
 pub fn Coast.shore_at(self, place: Point) -> Int? { @land.polygon_at(place) }
 
-// Returns the first shore that a short step meets.
-pub fn Coast.shore_met(self, from: Point, to: Point) -> Int? { @land.first_met(from, to) }
+// Returns a shore that has some of its coastline in the box.
+pub fn Coast.shore_in(self, bounds: Bounds) -> Int? { @land.border_in(bounds) }
 
 // Ocean models leave land blank. Left so, the sea along every coast would be outside the data, and
 // trials would end there when they should have gone on to ground.

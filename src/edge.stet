@@ -31,14 +31,18 @@ pub fn Edge.is_north_of(self, corner: Corner) -> Bool {
   @from.y + (@to.y - @from.y) * (corner.x - @from.x) / (@to.x - @from.x) >= corner.y
 }
 
-// Returns how far along this edge it meets the other one, from 0 to 1. Touching counts.
-pub fn Edge.meeting(self, other: Edge) -> F64? {
-  // Each of the other edge's ends is tested by itself, so that two edges that share an end agree
-  // about it, and nothing can slip between them.
-  (first, second) = (@side(other.from), @side(other.to))
-  (start, end) = (other.side(@from), other.side(@to))
-  if first * second > 0.0 or start * end > 0.0 or start == end { return none }
-  start / (start - end)
+// Whether any of this edge is in the box from `low` to `high`. Touching counts.
+pub fn Edge.enters(self, low: Corner, high: Corner) -> Bool {
+  if not boxes_overlap(@from.min(@to), @from.max(@to), low, high) { return false }
+  sides = [@side(low), @side(high), @side(vec2(low.x, high.y)), @side(vec2(high.x, low.y))]
+  sides.any(side => side >= 0.0) and sides.any(side => side <= 0.0)
+}
+
+pub fn boxes_overlap(low: Corner, high: Corner, other_low: Corner, other_high: Corner) -> Bool {
+  low.x <= other_high.x
+    and other_low.x <= high.x
+    and low.y <= other_high.y
+    and other_low.y <= high.y
 }
 
 // This is positive to the left of the edge, and negative to its right.

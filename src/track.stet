@@ -8,7 +8,7 @@ import ./trial { Trial }
 
 const longest_step = 1h
 
-// How finely a step is searched for a lack of data. Ice moves well under a millimetre in this time.
+// How finely a step is searched. Ice moves well under a millimetre in this time.
 const shortest_part = 1ms
 
 pub data World { winds: Field, currents: Field, coast: Coast }
@@ -22,7 +22,10 @@ pub data Track { afloat: List<Point>, shore: Int? = none }
 // A place and time that are inside the data, and what the data says there.
 data Sounding { place: Point, moment: Moment, wind: Vector, current: Vector }
 
-type Step = afloat(Sounding) | grounded(shore: Int) | outside
+// What can end a track.
+type Hazard = land(shore: Int) | no_data
+
+type Step = afloat(Sounding) | ended(Hazard)
 
 // Each day's forecast is for this moment.
 pub fn noon(date: Date) -> Moment { date.start_of_day() + 12h }
@@ -51,8 +54,8 @@ pub fn World.follow(self, take trial: Trial, launched: Moment, dates: [Date]) ->
       span = min(longest_step, noon(date) - here.moment)
       match @step(trial, here, span) {
         :afloat(next) => here = next
-        :grounded(shore) => return Track { afloat, shore }
-        :outside => return Track { afloat }
+        :ended(:land(shore)) => return Track { afloat, shore }
+        :ended(:no_data) => return Track { afloat }
       }
 
       trial.age(span)
@@ -77,50 +80,49 @@ fn World.sound(self, place: Point, moment: Moment) -> Sounding? {
 // The midpoint method: the whole step is taken at the velocity that's found halfway along it.
 fn World.step(self, trial: Trial, from: Sounding, span: Duration) -> Step {
   claim if result is :afloat(next) {
-    next.moment == from.moment + span
-      and @has_data(next.place, next.moment)
-      and @coast.shore_met(from.place, next.place) is none
+    next.moment == from.moment + span and @has_data(next.place, next.moment)
   }
 
-  halfway = from.place.moved(from.velocity(trial) * (span / 2).float_seconds())
-  middle = @sound(halfway, from.moment + span / 2)
-    else return @arrive(from, halfway, from.moment + span / 2)
-  to = from.place.moved(middle.velocity(trial) * span.float_seconds())
-  @arrive(from, to, from.moment + span)
+  // With no data there, the trial goes as far that way as it can.
+  first_half = from.leg(from.velocity(trial), span / 2)
+  middle = @sound(first_half.to, first_half.end)
+    else return :ended(@first_hazard(first_half) else :no_data)
+  leg = from.leg(middle.velocity(trial), span)
+  if @first_hazard(leg) is some(hazard) { return :ended(hazard) }
+  :afloat(@sound(leg.to, leg.end) else return :ended(:no_data))
 }
 
-// The whole line is tested, so that a step can't hop over a spit of land or a blank cell's corner.
-fn World.arrive(self, from: Sounding, to: Point, moment: Moment) -> Step {
-  // A trial never ends without cause.
-  claim if result is :grounded(shore) { @coast.shore_met(from.place, to) == shore }
-  claim (result is :outside)
-    == (@coast.shore_met(from.place, to) is none
-      and (@leaves_data(Leg { from: from.place, to, start: from.moment, end: moment })
-        or not @has_data(to, moment)))
-
-  if @coast.shore_met(from.place, to) is some(shore) { return :grounded(shore) }
-  if @leaves_data(Leg { from: from.place, to, start: from.moment, end: moment }) { return :outside }
-  :afloat(@sound(to, moment) else return :outside)
-}
-
-// A box holds more than its leg does. So where one lacks data, this goes on in shorter parts, until
+// The whole leg is searched, so that it can't hop over a spit of land or a blank cell's corner. A
+// box holds more than its leg does, so where one has a hazard, this goes on in shorter parts, until
 // it has got past or the part is too short to split.
-fn World.leaves_data(self, leg: Leg) -> Bool {
+fn World.first_hazard(self, leg: Leg) -> Hazard? {
   var reached = leg.start, stride = leg.end - leg.start
   while reached < leg.end {
-    part = leg.part(reached, min(reached + stride, leg.end))
-    bounds = part.bounds()
-    if @winds.covers(bounds, part.start, part.end)
-        and @currents.covers(bounds, part.start, part.end) {
-      reached = part.end
-      stride *= 2
+    until = min(reached + stride, leg.end)
+    if @hazard_near(leg.part(reached, until)) is some(hazard) {
+      if until - reached <= shortest_part { return hazard }
+      stride = (until - reached) / 2
     } else {
-      if part.end - part.start <= shortest_part { return true }
-      stride = (part.end - part.start) / 2
+      reached = until
+      stride *= 2
     }
   }
 
-  false
+  none
+}
+
+// Returns a hazard that's in the box around the leg.
+fn World.hazard_near(self, leg: Leg) -> Hazard? {
+  bounds = leg.bounds()
+  if @coast.shore_in(bounds) is some(shore) { return :land(shore) }
+  is_covered =
+    @winds.covers(bounds, leg.start, leg.end) and @currents.covers(bounds, leg.start, leg.end)
+  if is_covered { none } else { :no_data }
+}
+
+fn Sounding.leg(self, velocity: Vector, span: Duration) -> Leg {
+  to = @place.moved(velocity * span.float_seconds())
+  Leg { from: @place, to, start: @moment, end: @moment + span }
 }
 
 fn Sounding.velocity(self, trial: Trial) -> Vector { trial.velocity(@place, @wind, @current) }

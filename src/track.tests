@@ -1,8 +1,11 @@
 import math
 import vectors { vec3 }
+import ./areas { Polygon }
 import ./buoy { Buoy }
 import ./coast { Land }
-import ./fixtures { arctic, august, box, buoy_at, calm, exact_buoy_at, samples, spaced, spin }
+import ./fixtures {
+  arctic, august, box, buoy_at, calm, exact_buoy_at, leg_between, samples, spaced, spin,
+}
 
 fn carried_by(currents: Field, lands: [Land] = []) -> World {
   World { winds: calm(), currents, coast: Coast(lands) }
@@ -89,6 +92,44 @@ test "a spit a metre wide stops a track that moves 1.8 km a step" {
   track = carried_by(transpolar_stream(), [spit]).track_of(exact_buoy_at(85.0, 0.0), 6)
   expect track.afloat.size == 3
   expect track.state(each(3, 4, 5)) == :grounded(0)
+}
+
+fn lands_of(polygons: [Polygon]) -> List<Land> { [Land { name: "Land", polygons: copy polygons }] }
+
+test "a leg meets the nearer of two thin islands, even over the date line" {
+  islands = [box(179.998, 179.999, 70.0, 71.0), box(-179.999, -179.998, 70.0, 71.0)]
+  world = carried_by(calm(), lands_of(islands))
+  (west, east) = (Point.at(70.5, 179.99), Point.at(70.5, -179.99))
+  expect world.first_hazard(leg_between(west, east)) == :land(0)
+  expect world.first_hazard(leg_between(east, west)) == :land(1)
+  expect world.first_hazard(leg_between(Point.at(71.5, 179.99), Point.at(71.5, -179.99))) is none
+  expect carried_by(calm()).first_hazard(leg_between(west, east)) is none
+}
+
+// The step over the pole runs from 320 m short of it to 1,480 m past it. The smaller cap is 1 cm
+// wide.
+test "a track over the pole grounds on land there, however small" {
+  cap = box(-180.0, 180.0, each(89.9985, 89.99999995), 90.0)
+  world = carried_by(transpolar_stream(), lands_of([cap]))
+  expect world.track_of(exact_buoy_at(89.9, 180.0), 2).state(1) == :grounded(0)
+}
+
+test "a track over the pole passes between lands that are on either side of it" {
+  lands = lands_of([box(80.0, 100.0, 89.99, 89.999), box(-100.0, -80.0, 89.99, 89.999)])
+  buoy = exact_buoy_at(89.9, 180.0)
+  expect carried_by(transpolar_stream(), lands).track_of(buoy, 2)
+    == carried_by(transpolar_stream()).track_of(buoy, 2)
+}
+
+// The step runs from 85°N to 84.9838°N, and the data ends before its middle or after it.
+test "of land and the data's edge in one step, a track ends at the one that it comes to first" {
+  edge = each(84.995, 84.988)
+  currents = Field(samples([edge, 86.0], [-1.0, 1.0], none, place => place.north() * -0.5))
+  is_land_first = each(true, false)
+  shoreline = if is_land_first { edge + 0.0001 } else { edge - 0.0001 }
+  world = carried_by(currents, lands_of([box(-5.0, 5.0, 84.0, shoreline)]))
+  expect world.track_of(exact_buoy_at(85.0, 0.0), 2).state(1)
+    == if is_land_first { :grounded(0) } else { :outside }
 }
 
 test "a trial that starts on land is grounded, and one that starts off the grid is outside" {
