@@ -7,6 +7,9 @@ pub type Axis { pub readonly ticks: List<Int> }
 // value that's on a tick has that tick for both, so that it needs no data from the next one.
 pub data Between { below: Int, above: Int, fraction: F64 }
 
+// The numbers from `low` to `high`, including both.
+pub data Interval { low: Int, high: Int }
+
 // Two neighbouring ticks that are so far apart that the data between them must have been left out.
 pub data Gap { from: Int, to: Int }
 
@@ -52,10 +55,19 @@ pub fn Axis.locate(self, value: Int) -> Between? {
   Between { below: above - 1, above, fraction: F64(value - low) / F64(high - low) }
 }
 
-// Returns the places of the first and last ticks that the values from `low` to `high` depend on, or
-// none if any of those values is beyond an end.
-pub fn Axis.span(self, low: Int, high: Int) -> (Int, Int)? {
-  ((try @locate(low)).below, (try @locate(high)).above)
+pub fn Axis.holds(self, values: Interval) -> Bool {
+  @ticks.size > 0 and @ticks[0] <= values.low <= values.high <= @ticks[@ticks.size - 1]
+}
+
+// Returns the places of the ticks that the values depend on.
+pub fn Axis.span(self, values: Interval) -> Interval {
+  require @holds(values)
+
+  // The values are nearly always in one cell, so one search does for both ends.
+  low = @ticks.partition_point(tick => tick <= values.low) - 1
+  var high = low
+  while @ticks[high] < values.high { high += 1 }
+  Interval { low, high }
 }
 
 // Adds a tick beyond either end, if it's nearer to that end than the end's own neighbour is.

@@ -3,7 +3,7 @@
 // Velocities are kept and blended as 3D vectors. Blending their east and north parts would go wrong
 // near a pole, where those directions differ greatly from one grid point to the next.
 import time
-import ./axis { Axis, Between }
+import ./axis { Axis, Between, Interval }
 import ./leg { Bounds }
 import ./problem { Problem }
 import ./sphere { Latitude, Longitude, Point, Vector }
@@ -18,8 +18,16 @@ pub data Sample { time: Moment?, lat: Latitude, lon: Longitude, velocity: (F64, 
 
 // `times` are in milliseconds, and none if the field is steady. `nodes` is ordered by time, then
 // latitude, then longitude. A grid that circles the globe has one more tick in `lons` than it has
-// `columns`, and that tick stands for the first column.
-pub type Field { times: Axis?, lats: Axis, lons: Axis, columns: Int, nodes: List<Vector?> }
+// `columns`, and that tick stands for the first column. `has_blanks` saves searching a full grid
+// for them at every step.
+pub type Field {
+  times: Axis?,
+  lats: Axis,
+  lons: Axis,
+  columns: Int,
+  nodes: List<Vector?>,
+  has_blanks: Bool = true,
+}
 
 fn to_ticks(degrees: F64) -> Int {
   (degrees * F64(ticks_per_degree)).round().to_int() else panic("an angle is finite")
@@ -59,6 +67,7 @@ pub fn Field.new(samples: [Sample]) -> Field {
 
   if is_given.has(false) { fail incomplete() }
   field.close_poles()
+  field.has_blanks = field.nodes.any(node => node is none)
   field
 }
 
@@ -171,22 +180,29 @@ fn blend(between: Between, value_at: fn(Int) -> Vector?) -> Vector? {
 
 // Whether there's a velocity everywhere in the box, at every moment from `start` to `end`.
 pub fn Field.covers(self, bounds: Bounds, start: Moment, end: Moment) -> Bool {
-  frames = match @times {
-    some(times) => times.span(start.ms(), end.ms()) else return false
-    none => (0, 0)
+  times = Interval { low: start.ms(), high: end.ms() }
+  lats = Interval { low: to_ticks(bounds.south), high: to_ticks(bounds.north) }
+  (west, east, seam) = (@unrolled(bounds.west), @unrolled(bounds.east), @lons.ticks[0])
+  if west <= east {
+    return @is_filled(times, lats, Interval { low: west, high: east })
   }
 
-  rows = @lats.span(to_ticks(bounds.south), to_ticks(bounds.north)) else return false
-  (west, east, seam) = (@unrolled(bounds.west), @unrolled(bounds.east), @lons.ticks[0])
-  if west <= east { return @is_filled(frames, rows, west, east) }
-  @is_filled(frames, rows, west, seam + full_circle) and @is_filled(frames, rows, seam, east)
+  @is_filled(times, lats, Interval { low: west, high: seam + full_circle })
+    and @is_filled(times, lats, Interval { low: seam, high: east })
 }
 
-fn Field.is_filled(self, frames: (Int, Int), rows: (Int, Int), west: Int, east: Int) -> Bool {
-  columns = @lons.span(west, east) else return false
-  for frame in frames.0..=frames.1 {
-    for row in rows.0..=rows.1 {
-      for column in columns.0..=columns.1 {
+fn Field.is_filled(self, times: Interval, lats: Interval, lons: Interval) -> Bool {
+  if not ((@times?.holds(times) else true) and @lats.holds(lats) and @lons.holds(lons)) {
+    return false
+  }
+
+  if not @has_blanks { return true }
+
+  frames = @times?.span(times) else Interval { low: 0, high: 0 }
+  (rows, columns) = (@lats.span(lats), @lons.span(lons))
+  for frame in frames.low..=frames.high {
+    for row in rows.low..=rows.high {
+      for column in columns.low..=columns.high {
         if @nodes[@index(frame, row, column)] is none { return false }
       }
     }
