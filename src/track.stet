@@ -79,11 +79,21 @@ fn World.sound(self, place: Point, moment: Moment) -> Sounding? {
 
 // The midpoint method: the whole step is taken at the velocity that's found halfway along it.
 fn World.step(self, trial: Trial, from: Sounding, span: Duration) -> Step {
+  spec early = from.leg(from.velocity(trial), span / 2)
+
+  // With data halfway, the trial takes the leg for the velocity there, and that leg decides its
+  // fate.
+  claim if @sound(early.to, early.end) is some(middle) {
+    @is_outcome(from.leg(middle.velocity(trial), span), result)
+  } else {
+    result is :ended(_) and @is_outcome(early, result)
+  }
+
   claim if result is :afloat(next) {
     next.moment == from.moment + span and @has_data(next.place, next.moment)
   }
 
-  // With no data there, the trial goes as far that way as it can.
+  // With no data halfway, the trial goes as far that way as it can.
   first_half = from.leg(from.velocity(trial), span / 2)
   middle = @sound(first_half.to, first_half.end)
     else return :ended(@first_hazard(first_half) else :no_data)
@@ -92,12 +102,53 @@ fn World.step(self, trial: Trial, from: Sounding, span: Duration) -> Step {
   :afloat(@sound(leg.to, leg.end) else return :ended(:no_data))
 }
 
+// A trial gets to the end of a leg only if all of it is clear, and is stopped only by a hazard.
+spec fn World.is_outcome(self, leg: Leg, step: Step) -> Bool {
+  match step {
+    :afloat(next) =>
+      @is_clear_until(leg, leg.end) and identical(@sound(leg.to, leg.end), some(next))
+    :ended(hazard) => @meets_first(leg, hazard)
+      or (hazard is :no_data and @is_clear_until(leg, leg.end) and not @has_data(leg.to, leg.end))
+  }
+}
+
+// Each moment before `until` is in some part of the leg that has no hazard near it.
+spec fn World.is_clear_until(self, leg: Leg, until: Moment) -> Bool {
+  every moment: Moment {
+    if leg.start <= moment < until {
+      any start: Moment, end: Moment {
+        start <= moment < end and @hazard_near(leg.part(start, end)) is none
+      }
+    }
+  }
+}
+
+// The hazard is near one millisecond of the leg, and all before that is clear.
+spec fn World.meets_first(self, leg: Leg, hazard: Hazard) -> Bool {
+  any start: Moment, end: Moment {
+    leg.start <= start < end <= leg.end
+      and end - start <= 1ms
+      and @hazard_near(leg.part(start, end)) == hazard
+      and @is_clear_until(leg, start)
+  }
+}
+
 // The whole leg is searched, so that it can't hop over a spit of land or a blank cell's corner. A
 // box holds more than its leg does, so where one has a hazard, this goes on in shorter parts, until
 // it has got past or the part is too short to split.
 fn World.first_hazard(self, leg: Leg) -> Hazard? {
+  claim if result is some(hazard) {
+    @meets_first(leg, hazard)
+  } else {
+    @is_clear_until(leg, leg.end)
+  }
+
   var reached = leg.start, stride = leg.end - leg.start
   while reached < leg.end {
+    invariant leg.start <= reached
+      and (stride > 0s or reached >= leg.end)
+      and @is_clear_until(leg, reached)
+
     until = min(reached + stride, leg.end)
     if @hazard_near(leg.part(reached, until)) is some(hazard) {
       if until - reached <= shortest_part { return hazard }
@@ -113,11 +164,21 @@ fn World.first_hazard(self, leg: Leg) -> Hazard? {
 
 // Returns a hazard that's in the box around the leg.
 fn World.hazard_near(self, leg: Leg) -> Hazard? {
+  claim match result {
+    some(:land(shore)) => @coast.shore_in(leg.bounds()) == shore
+    some(:no_data) => not @covers(leg)
+    none => @coast.shore_in(leg.bounds()) is none and @covers(leg)
+  }
+
   bounds = leg.bounds()
   if @coast.shore_in(bounds) is some(shore) { return :land(shore) }
   is_covered =
     @winds.covers(bounds, leg.start, leg.end) and @currents.covers(bounds, leg.start, leg.end)
   if is_covered { none } else { :no_data }
+}
+
+spec fn World.covers(self, leg: Leg) -> Bool {
+  [@winds, @currents].all(grid => grid.covers(leg.bounds(), leg.start, leg.end))
 }
 
 fn Sounding.leg(self, velocity: Vector, span: Duration) -> Leg {
