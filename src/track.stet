@@ -39,15 +39,69 @@ pub fn Track.state(self, day: Size) -> State {
 
 // The dates have to rise, and no noon may come before `launched`.
 pub fn World.follow(self, take trial: Trial, launched: Moment, dates: [Date]) -> Track {
-  // A trial is only ever drifting where both grids have data for that moment.
+  // A trial is only ever drifting at sea, where both grids have data for that moment.
   claim result.afloat.size <= dates.size
-  claim every day, place in result.afloat { @has_data(place, noon(dates[day])) }
+  claim every day, place in result.afloat { @is_at_sea_with_data(place, noon(dates[day])) }
+
+  // A track is unbroken: each step lasts at most an hour, and starts where and when the last ended.
+  claim before World.step(_, _, from, span) {
+    0s < span <= 1h and identical(@sound(from.place, from.moment), some(from))
+  }
+
+  claim before World.step(_, _, from, _) {
+    if World.step never called {
+      identical(from.place, (old trial).start) and from.moment == launched
+    } else {
+      last World.step returned :afloat(next) and identical(next, from)
+    }
+  }
+
+  // Each day's place is where the steps had got to by noon.
+  claim every day, place in result.afloat {
+    (noon(dates[day]) == launched and identical(place, (old trial).start))
+      or any World.step returned :afloat(next) {
+        next.moment == noon(dates[day]) and identical(next.place, place)
+      }
+  }
+
+  // A track ends early only for cause, and is grounded only by land.
+  claim if result.shore is some(shore) {
+    @coast.shore_at((old trial).start) == shore
+      or last World.step returned :ended(:land(shore))
+      or (last World.step returned :afloat(next) and @coast.shore_at(next.place) == shore)
+  }
+
+  claim if result.shore is none and result.afloat.size < dates.size {
+    not @has_data((old trial).start, launched) or last World.step returned :ended(:no_data)
+  }
+
+  // It has a place for every noon that it got past.
+  claim if result.afloat.size < dates.size {
+    every World.step(_, _, from, span) returned _ {
+      from.moment + span <= noon(dates[result.afloat.size])
+    }
+  }
 
   var afloat = List<Point>()
   if @coast.shore_at(trial.start) is some(shore) { return Track { afloat, shore } }
   var here = @sound(trial.start, launched) else return Track { afloat }
   for day, date in dates {
     invariant afloat.size == day and @has_data(here.place, here.moment)
+    invariant every World.step(_, _, from, span) returned _ { from.moment + span <= here.moment }
+    invariant if World.step never called {
+      identical(here.place, (old trial).start) and here.moment == launched
+    } else {
+      last World.step returned :afloat(next) and identical(next, here)
+    }
+
+    invariant (identical(here.place, (old trial).start) and here.moment == launched)
+      or any World.step returned :afloat(next) { identical(next, here) }
+    invariant every past, place in afloat {
+      (noon(dates[past]) == launched and identical(place, (old trial).start))
+        or any World.step returned :afloat(next) {
+          next.moment == noon(dates[past]) and identical(next.place, place)
+        }
+    }
 
     if here.moment > noon(date) { panic("a track can't go back in time") }
     while here.moment < noon(date) {
@@ -61,10 +115,16 @@ pub fn World.follow(self, take trial: Trial, launched: Moment, dates: [Date]) ->
       trial.age(span)
     }
 
+    // The steps should have met this land's coast. Asking again makes the rule independent of them.
+    if @coast.shore_at(here.place) is some(shore) { return Track { afloat, shore } }
     afloat.push(here.place)
   }
 
   Track { afloat }
+}
+
+pub spec fn World.is_at_sea_with_data(self, place: Point, moment: Moment) -> Bool {
+  @coast.shore_at(place) is none and @has_data(place, moment)
 }
 
 pub spec fn World.has_data(self, place: Point, moment: Moment) -> Bool {
