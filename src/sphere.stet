@@ -2,6 +2,8 @@
 // centre, so the poles and the date line are places like any other.
 import vectors { Vec3, vec3 }
 
+part proofs/sphere
+
 pub const earth_radius = 6_371_000.0  // metres
 
 // The x axis points to 0°N 0°E, y to 0°N 90°E, and z to the North Pole.
@@ -50,6 +52,12 @@ pub fn Point.horizontal(self, vector: Vector) -> Vector { vector - @up * vector.
 // Moves along a great circle by the horizontal part of `metres`. It falls short by a part in ten
 // million over 3 km, and never goes too far.
 pub fn Point.moved(self, metres: Vector) -> Point {
+  // There's no place from which a move jumps.
+  claim if is_unit(@up) and is_within(metres, 1e6) {
+    is_unit(result.up) and is_in_reach(self, result, metres)
+  }
+
+  proof if is_unit(@up) and is_within(metres, 1e6) { move_is_short(self, metres) }
   Point.toward(@up + @horizontal(metres) / earth_radius)
     else panic("a finite step along the surface can't reach the Earth's centre")
 }
@@ -57,4 +65,19 @@ pub fn Point.moved(self, metres: Vector) -> Point {
 // Returns the length of the great circle to another point, in metres.
 pub fn Point.distance(self, other: Point) -> F64 {
   @up.cross(other.up).length().atan2(@up.dot(other.up)) * earth_radius
+}
+
+pub spec fn is_within(vector: Vector, limit: F64) -> Bool {
+  vector.x.abs() <= limit and vector.y.abs() <= limit and vector.z.abs() <= limit
+}
+
+pub spec fn is_unit(vector: Vector) -> Bool {
+  is_within(vector, 1.01) and (vector.length_squared() - 1.0).abs() <= 1e-14
+}
+
+// The straight line between the points is no longer than `metres`. It allows 100 m² for rounding,
+// which is 10 m on a move of nothing, and 5 cm on one of a kilometre.
+pub spec fn is_in_reach(from: Point, to: Point, metres: Vector) -> Bool {
+  (to.up - from.up).length_squared() * (earth_radius * earth_radius)
+    <= metres.length_squared() + 100.0
 }

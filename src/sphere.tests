@@ -40,4 +40,7 @@ test "from anywhere, a step goes as far as it's asked to" (
   expect start.distance(end).is_near(step.length(), 0.001)
   expect Point.at(end.lat, end.lon).distance(end) < 0.001
   expect -180.0 <= end.lon < 180.0
+
+  // The proof that a move never jumps starts from this, which depends on `sin` and `cos`.
+  expect (start.up.length_squared() - 1.0).abs() <= 1e-14
 }

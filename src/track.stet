@@ -242,6 +242,14 @@ spec fn World.covers(self, leg: Leg) -> Bool {
 }
 
 fn Sounding.leg(self, velocity: Vector, span: Duration) -> Leg {
+  claim identical(result.from, @place) and result.start == @moment and result.end == @moment + span
+
+  // A leg never jumps: it's no longer than its velocity takes it in that time.
+  spec metres = velocity * span.float_seconds()
+  claim if sphere.is_unit(@place.up) and sphere.is_within(metres, 1e6) {
+    sphere.is_unit(result.to.up) and sphere.is_in_reach(@place, result.to, metres)
+  }
+
   to = @place.moved(velocity * span.float_seconds())
   Leg { from: @place, to, start: @moment, end: @moment + span }
 }

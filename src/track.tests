@@ -52,6 +52,59 @@ test "no track near the pole or the date line jumps" (north: u8, lon: sphere.Lon
   }
 }
 
+type Crossing = pole(metres_off: i8) | date_line(lat: u8)
+
+// The flows are known exactly everywhere, so each step's way and length are too. The trial's errors
+// are held still, and the track is aimed to make its crossing in the third step.
+test "each step over the pole or the date line goes where the forces send it" (
+  crossing: Crossing,
+  heading: u8,
+  minutes_early: u8,
+  seed: Int,
+) {
+  target = match crossing {
+    :pole(metres) => Point.at(90.0, 0.0).moved(vec3(0.6, 0.8, 0.0) * F64(metres))
+    :date_line(lat) => Point.at(75.0 + F64(lat) / 17.0, 180.0)
+  }
+
+  axis = Point.at(0.0, F64(heading) * 1.4).up
+  world = World {
+    ..carried_by(arctic(place => spin(axis, 0.5, place))),
+    winds: arctic(place => spin(vec3(1.0, 0.0, 0.0), 5.0, place)),
+  }
+
+  buoy = buoy_at(target.lat, target.lon)
+  trial = Trial(buoy, seed, 0)
+  lead = 2h + 1m * (Int(minutes_early) % 60)
+  start = target.moved(exact_velocity(trial, axis, target) * -lead.float_seconds())
+  var here = world.sound(start, buoy.time.moment()) else panic("it's in the Arctic")
+  for _ in 0..5 {
+    :afloat(next) = world.step(trial, here, 1h) else panic("nothing is in the way")
+    expected = here.place.moved(exact_velocity(trial, axis, here.place) * 3600.0)
+    expect next.place.distance(expected) < 1.0
+    here = next
+  }
+}
+
+fn exact_velocity(trial: Trial, axis: Vector, place: Point) -> Vector {
+  trial.velocity(place, spin(vec3(1.0, 0.0, 0.0), 5.0, place), spin(axis, 0.5, place))
+}
+
+test "a track over the date line is the same as one over any other meridian" {
+  world = World {
+    ..carried_by(arctic(place => place.east() * 0.3)),
+    winds: arctic(place => place.north() * 6.0),
+  }
+
+  lat = each(75.0, 89.9)
+  crossing = world.track_of(exact_buoy_at(lat, 179.5), 4)
+  other = world.track_of(exact_buoy_at(lat, 49.5), 4)
+  expect crossing.afloat.size == 4 and crossing.afloat.any(place => place.lon < 0.0)
+  for day, place in crossing.afloat {
+    expect place.distance(Point.at(other.afloat[day].lat, other.afloat[day].lon + 130.0)) < 1.0
+  }
+}
+
 test "wind blows the buoy along, and to its right" {
   world = World { ..carried_by(calm()), winds: arctic(place => place.north() * 10.0) }
   end = world.track_of(exact_buoy_at(80.0, 0.0), 2).afloat[1]

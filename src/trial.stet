@@ -47,6 +47,22 @@ pub fn Trial.velocity(self, place: Point, wind: Vector, current: Vector) -> Vect
   )
 }
 
+// How a place is written, as with 180 or -180, or with any longitude at a pole, can't change how
+// fast a trial goes there for a given wind and current, or where a move from there ends.
+pub proof fn coordinates_play_no_part(
+  trial: Trial,
+  a: Point,
+  b: Point,
+  wind: Vector,
+  current: Vector,
+  metres: Vector,
+) {
+  require identical(a.up, b.up)
+
+  claim identical(trial.velocity(a, wind, current), trial.velocity(b, wind, current))
+  claim if a.moved(metres) returns end { identical(end, b.moved(metres)) }
+}
+
 pub fn Trial.age(edit self, elapsed: Duration) {
   @wind_error.age(elapsed, edit @rng)
   @current_error.age(elapsed, edit @rng)
