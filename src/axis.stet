@@ -2,6 +2,9 @@
 
 // The ticks rise. They're whole numbers, so that two spellings of one longitude are one tick.
 pub type Axis { pub readonly ticks: List<Int> }
+  claim every i in 0..@ticks.size {
+    every j in i + 1..@ticks.size { @ticks[i] < @ticks[j] }
+  }
 
 // Where a value lies: between the ticks at `below` and `above`, and `fraction` of the way along. A
 // value that's on a tick has that tick for both, so that it needs no data from the next one.
@@ -9,6 +12,8 @@ pub data Between { below: Int, above: Int, fraction: F64 }
 
 // The numbers from `low` to `high`, including both.
 pub data Interval { low: Int, high: Int }
+
+pub spec fn Interval.has(self, value: Int) -> Bool { @low <= value <= @high }
 
 // Two neighbouring ticks that are so far apart that the data between them must have been left out.
 pub data Gap { from: Int, to: Int }
@@ -48,6 +53,16 @@ pub fn Axis.around(values: Set<Int>, period: Int) -> Axis {
 
 // Returns none for a value beyond either end.
 pub fn Axis.locate(self, value: Int) -> Between? {
+  claim (result is not none) == @holds(Interval { low: value, high: value })
+  claim if result is some(at) {
+    0 <= at.below <= at.above < @ticks.size
+      and if at.below == at.above {
+        @ticks[at.below] == value
+      } else {
+        at.above == at.below + 1 and @ticks[at.below] < value < @ticks[at.above]
+      }
+  }
+
   above = @ticks.partition_point(tick => tick < value)
   high = try @ticks.get(above)
   if high == value { return Between { below: above, above, fraction: 0.0 } }
@@ -62,6 +77,14 @@ pub fn Axis.holds(self, values: Interval) -> Bool {
 // Returns the places of the ticks that the values depend on.
 pub fn Axis.span(self, values: Interval) -> Interval {
   require @holds(values)
+
+  claim 0 <= result.low <= result.high < @ticks.size
+  claim @ticks[result.low] <= values.low and values.high <= @ticks[result.high]
+  claim every value: Int {
+    if values.has(value) and @locate(value) is some(at) {
+      result.has(at.below) and result.has(at.above)
+    }
+  }
 
   // The values are nearly always in one cell, so one search does for both ends.
   low = @ticks.partition_point(tick => tick <= values.low) - 1

@@ -28,6 +28,7 @@ pub type Field {
   nodes: List<Vector?>,
   has_blanks: Bool = true,
 }
+  claim @has_blanks or every node in @nodes { node is not none }
 
 fn to_ticks(degrees: F64) -> Int {
   (degrees * F64(ticks_per_degree)).round().to_int() else panic("an angle is finite")
@@ -151,6 +152,10 @@ fn Field.index(self, frame: Int, row: Int, column: Int) -> Int {
   (frame * @lats.ticks.size + row) * @columns + if column == @columns { 0 } else { column }
 }
 
+fn Field.node(self, frame: Int, row: Int, column: Int) -> Vector? {
+  @nodes[@index(frame, row, column)]
+}
+
 fn Field.locate(self, place: Point, moment: Moment) -> (Between, Between, Between)? {
   frame = match @times {
     some(times) => try times.locate(moment.ms())
@@ -170,7 +175,7 @@ fn Field.unrolled(self, lon: F64) -> Int {
 // or in a cell that has a blank corner. Nothing is ever extrapolated.
 pub fn Field.velocity(self, place: Point, moment: Moment) -> Vector? {
   (frame, row, column) = try @locate(place, moment)
-  blended = blend(frame, f => blend(row, r => blend(column, c => @nodes[@index(f, r, c)])))
+  blended = blend(frame, f => blend(row, r => blend(column, c => @node(f, r, c))))
   place.horizontal(try blended)
 }
 
@@ -180,6 +185,14 @@ fn blend(between: Between, value_at: fn(Int) -> Vector?) -> Vector? {
 
 // Whether there's a velocity everywhere in the box, at every moment from `start` to `end`.
 pub fn Field.covers(self, bounds: Bounds, start: Moment, end: Moment) -> Bool {
+  claim if result {
+    every place: Point, moment: Moment {
+      if @velocity(place, moment) returns none {
+        not (start <= moment <= end and is_in(bounds, place))
+      }
+    }
+  }
+
   times = Interval { low: start.ms(), high: end.ms() }
   lats = Interval { low: to_ticks(bounds.south), high: to_ticks(bounds.north) }
   (west, east, seam) = (@unrolled(bounds.west), @unrolled(bounds.east), @lons.ticks[0])
@@ -191,7 +204,24 @@ pub fn Field.covers(self, bounds: Bounds, start: Moment, end: Moment) -> Bool {
     and @is_filled(times, lats, Interval { low: seam, high: east })
 }
 
+// Places are compared to a millionth of a degree, as they are when they're looked up.
+pub spec fn is_in(bounds: Bounds, place: Point) -> Bool {
+  (west, lon, east) = (to_ticks(bounds.west), to_ticks(place.lon), to_ticks(bounds.east))
+  to_ticks(bounds.south) <= to_ticks(place.lat) <= to_ticks(bounds.north)
+    and (lon - west).floor_mod(full_circle) <= (east - west).floor_mod(full_circle)
+}
+
 fn Field.is_filled(self, times: Interval, lats: Interval, lons: Interval) -> Bool {
+  claim if result {
+    every place: Point, moment: Moment {
+      if @velocity(place, moment) returns none {
+        not (times.has(moment.ms())
+          and lats.has(to_ticks(place.lat))
+          and lons.has(@unrolled(place.lon)))
+      }
+    }
+  }
+
   if not ((@times?.holds(times) else true) and @lats.holds(lats) and @lons.holds(lons)) {
     return false
   }
@@ -200,15 +230,65 @@ fn Field.is_filled(self, times: Interval, lats: Interval, lons: Interval) -> Boo
 
   frames = @times?.span(times) else Interval { low: 0, high: 0 }
   (rows, columns) = (@lats.span(lats), @lons.span(lons))
-  for frame in frames.low..=frames.high {
-    for row in rows.low..=rows.high {
-      for column in columns.low..=columns.high {
-        if @nodes[@index(frame, row, column)] is none { return false }
+  if @has_blank_in(frames, rows, columns) { return false }
+
+  prove every place: Point, moment: Moment {
+    if @velocity(place, moment) returns none {
+      not (times.has(moment.ms())
+        and lats.has(to_ticks(place.lat))
+        and lons.has(@unrolled(place.lon)))
+    }
+  } by {
+    if @velocity(place, moment) returns none
+        and times.has(moment.ms())
+        and lats.has(to_ticks(place.lat))
+        and lons.has(@unrolled(place.lon)) {
+      prove @locate(place, moment) is not none
+      if @locate(place, moment) is some((frame, row, column)) {
+        prove frames.has(frame.below) and frames.has(frame.above)
+        prove rows.has(row.below) and rows.has(row.above)
+        prove columns.has(column.below) and columns.has(column.above)
+        prove @node(frame.below, row.below, column.below) is not none
+        prove @node(frame.below, row.below, column.above) is not none
+        prove @node(frame.below, row.above, column.below) is not none
+        prove @node(frame.below, row.above, column.above) is not none
+        prove @node(frame.above, row.below, column.below) is not none
+        prove @node(frame.above, row.below, column.above) is not none
+        prove @node(frame.above, row.above, column.below) is not none
+        prove @node(frame.above, row.above, column.above) is not none
       }
     }
   }
 
   true
+}
+
+fn Field.has_blank_in(self, frames: Interval, rows: Interval, columns: Interval) -> Bool {
+  claim result or every f: Int, r: Int, c: Int {
+    if frames.has(f) and rows.has(r) and columns.has(c) { @node(f, r, c) is not none }
+  }
+
+  for frame in frames.low..frames.high + 1 {
+    invariant every f: Int, r: Int, c: Int {
+      if frames.low <= f < frame and rows.has(r) and columns.has(c) { @node(f, r, c) is not none }
+    }
+
+    for row in rows.low..rows.high + 1 {
+      invariant every r: Int, c: Int {
+        if rows.low <= r < row and columns.has(c) { @node(frame, r, c) is not none }
+      }
+
+      for column in columns.low..columns.high + 1 {
+        invariant every c: Int {
+          if columns.low <= c < column { @node(frame, row, c) is not none }
+        }
+
+        if @node(frame, row, column) is none { return true }
+      }
+    }
+  }
+
+  false
 }
 
 // Returns the time of the last data, or none if the field is steady.

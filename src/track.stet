@@ -238,7 +238,8 @@ fn World.hazard_near(self, leg: Leg) -> Hazard? {
 }
 
 spec fn World.covers(self, leg: Leg) -> Bool {
-  [@winds, @currents].all(grid => grid.covers(leg.bounds(), leg.start, leg.end))
+  @winds.covers(leg.bounds(), leg.start, leg.end)
+    and @currents.covers(leg.bounds(), leg.start, leg.end)
 }
 
 fn Sounding.leg(self, velocity: Vector, span: Duration) -> Leg {
