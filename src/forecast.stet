@@ -4,7 +4,8 @@ import time { Date }
 import ./buoy { Buoy }
 import ./region { Region }
 import ./ship { Ship }
-import ./track { Track, World }
+import ./sphere { Point }
+import ./track { Track, World, noon }
 import ./trial { Trial }
 import ./window { Window }
 
@@ -24,7 +25,11 @@ pub fn Forecast.launch(
 ) -> Forecast {
   require trials >= 0
 
-  claim result.tracks.size == trials
+  claim result.tracks.size == trials and result.dates == dates and identical(result.ship, ship)
+  claim every track in result.tracks {
+    track.afloat.size <= dates.size
+      and every day, place in track.afloat { world.is_at_sea_with_data(place, noon(dates[day])) }
+  }
 
   launched = buoy.time.moment()
   tracks = parallel.filled_by(trials, i => world.follow(Trial(buoy, seed, i), launched, dates))
@@ -70,6 +75,8 @@ pub fn Forecast.counts(self, day: Size) -> Counts {
 pub fn Forecast.best_window(self, stay: Int) -> Window? {
   require stay >= 1
 
+  claim if @chances() returns chances { window.is_best(chances, @dates.size, stay, result) }
+
   window.best(@chances(), @dates.size, stay)
 }
 
@@ -85,12 +92,29 @@ fn Forecast.chances(self) -> List<List<Bool>> {
 
 // Returns the region of all the trials that are still drifting.
 pub fn Forecast.search_region(self, day: Size) -> Region? {
+  claim region.is_around(@tracks.filter_map(track => drifting_place(track, day)), result)
+
   Region.around(@tracks.filter_map(track => track.afloat.get(day)))
 }
 
 // Returns the region of just the trials that the ship can reach.
 pub fn Forecast.recovery_region(self, day: Size) -> Region? {
+  require day < @dates.size
+
+  claim region.is_around(
+    @tracks.filter_map(track => if @is_recoverable(track, day) {
+      drifting_place(track, day)
+    } else {
+      none
+    }),
+    result,
+  )
+
   Region.around(@tracks.filter_map(track => {
     if @is_recoverable(track, day) { track.afloat[day] } else { none }
   }))
+}
+
+spec fn drifting_place(track: Track, day: Size) -> Point? {
+  if track.state(day) is :drifting(place) { place } else { none }
 }

@@ -44,7 +44,9 @@ fn load<T: Owned>(file: cli.File, parse: fn(Str) -> T fails Problem | json.Error
   }
 }
 
-fn run(options: Options) -> Text {
+// It can't read the clock, the environment or the system's random numbers, so only the files and
+// the options decide a forecast.
+fn run(options: Options) -> Text uses files.read {
   buoy = load(options.buoy, text => Buoy.parse(text))
   ship = load(options.ship, text => Ship.parse(text))
   coast = load(options.coast, text => Coast.parse(text))

@@ -7,16 +7,19 @@ pub data Region { centre: Point, radius_50: Int, radius_90: Int }
 
 // Returns circles about the places' mean that hold 50% and 90% of them, or none if there are none.
 pub fn Region.around(places: [Point]) -> Region? {
-  claim (result is none) == places.is_empty()
-  claim if result is some(region) {
-    is_tightest(places, region.centre, region.radius_50, 50)
-      and is_tightest(places, region.centre, region.radius_90, 90)
-  }
+  claim is_around(places, result)
 
   if places.is_empty() { return none }
   centre = centre_of(places)
   distances = places.map(place => hectometres(centre, place))
   Region { centre, radius_50: percentile(distances, 50), radius_90: percentile(distances, 90) }
+}
+
+pub spec fn is_around(places: [Point], found: Region?) -> Bool {
+  region = found else return places.is_empty()
+  not places.is_empty()
+    and is_tightest(places, region.centre, region.radius_50, 50)
+    and is_tightest(places, region.centre, region.radius_90, 90)
 }
 
 // The circle holds that share of the places, and a smaller one about the same centre wouldn't.

@@ -14,26 +14,27 @@ pub spec fn reached(chances: [List<Bool>], first: Int, last: Int) -> Int {
   chances.count(row => has_chance(row, first, last))
 }
 
+// There's a window if any day has a chance. It fits the ship's stay, begins and ends with a chance,
+// and no other that fits reaches more trials.
+pub spec fn is_best(chances: [List<Bool>], days: Size, stay: Int, chosen: Window?) -> Bool {
+  window = chosen else return every day in 0..days { reached(chances, day, day) == 0 }
+  window.first <= window.last < min(window.first + stay, days)
+    and window.reached == reached(chances, window.first, window.last)
+    and reached(chances, window.first, window.first) > 0
+    and reached(chances, window.last, window.last) > 0
+    and every first in 0..days {
+      every last in first..min(first + stay, days) {
+        reached(chances, first, last) <= window.reached
+      }
+    }
+}
+
 // Returns the run of at most `stay` days that reaches the most trials, or none if no day reaches
 // any. A tie goes to the run with the most chances in all, and then to the earliest.
 pub fn best(chances: [List<Bool>], days: Size, stay: Int) -> Window? {
   require stay >= 1, chances.all(row => row.size == days)
 
-  claim (result is none) == every day in 0..days { reached(chances, day, day) == 0 }
-  claim if result is some(window) {
-    window.first <= window.last < min(window.first + stay, days)
-      and window.reached == reached(chances, window.first, window.last)
-      and reached(chances, window.first, window.first) > 0
-      and reached(chances, window.last, window.last) > 0
-  }
-
-  claim if result is some(window) {
-    every first in 0..days {
-      every last in first..min(first + stay, days) {
-        reached(chances, first, last) <= window.reached
-      }
-    }
-  }
+  claim is_best(chances, days, stay, result)
 
   daily = List.filled_by(days, day => count_reached(chances, day, day))
   windows = parallel.filled_by(days, start => useful_part(chances, daily, start, stay))
