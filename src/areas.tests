@@ -73,3 +73,43 @@ test "many boxes around the date line match a plain search" (
 
 fn lon_of(tenths: Tenths) -> F64 { 170.0 + F64(tenths) / 10.0 }
 fn lat_of(tenths: Tenths) -> F64 { 60.0 + F64(tenths) / 10.0 }
+
+// Quarters of a degree are exact as floats, so a touch is a touch in both searches.
+type Quarters = Int where 0 <= it <= 200
+
+// The plain search asks whether each side and the box have a line between them, in whole numbers.
+test "the borders of many triangles are found in a box as a plain search finds them" (
+  triangles: List<[(Quarters, Quarters); 3]>,
+  across: (Quarters, Quarters),
+  up: (Quarters, Quarters),
+) {
+  areas = Areas(
+    triangles.map(corners => polygon(corners.map(((x, y)) => (exact_lon_of(x), F64(y) / 4.0))))
+  )
+  (west, east) = (min(across.0, across.1), max(across.0, across.1))
+  (south, north) = (min(up.0, up.1), max(up.0, up.1))
+  bounds = Bounds {
+    west: exact_lon_of(west),
+    east: exact_lon_of(east),
+    south: F64(south) / 4.0,
+    north: F64(north) / 4.0,
+  }
+
+  expect areas.border_in(bounds) == triangles.find_where(corners => {
+    [(0, 1), (1, 2), (2, 0)].any(((i, j)) => {
+      ((ax, ay), (bx, by)) = (corners[i], corners[j])
+      sides = [(west, south), (west, north), (east, south), (east, north)].map(
+        ((x, y)) => (bx - ax) * (y - ay) - (by - ay) * (x - ax)
+      )
+      is_apart = max(ax, bx) < west
+        or min(ax, bx) > east
+        or max(ay, by) < south
+        or min(ay, by) > north
+        or sides.all(side => side > 0)
+        or sides.all(side => side < 0)
+      not is_apart
+    })
+  })
+}
+
+fn exact_lon_of(quarters: Quarters) -> F64 { F64(quarters) / 4.0 - 25.0 }

@@ -185,6 +185,51 @@ test "of land and the data's edge in one step, a track ends at the one that it c
     == if is_land_first { :grounded(0) } else { :outside }
 }
 
+type Row = Int where 2 <= it <= 4
+type Column = Int where 0 <= it <= 11
+
+// A patch of four cells, which is land or a blank, lies from 220 m to 1,100 m from the pole. The
+// leg runs between any two places within 1,300 m of it, and is walked in 400 paces of under 7 m.
+test "near the pole, a leg is stopped by a patch if a walk along it is, and only if that comes close" (
+  is_land: Bool,
+  row: Row,
+  column: Column,
+  ends: [(u8, u8); 2],
+) {
+  (lat, lon) = (90.0 - 0.002 * F64(row), 30.0 * F64(column) - 180.0)
+  currents = Field(
+    samples(spaced(89.986, 0.002, 7) + [90.0], spaced(-180.0, 30.0, 12), none, place => {
+      if not is_land and place.distance(Point.at(lat, lon)) < 1.0 { none } else { Vector.zero() }
+    })
+  )
+
+  patch = box(lon - 30.0, lon + 30.0, lat - 0.002, lat + 0.002)
+  world = carried_by(currents, lands_of(if is_land { [patch] } else { [] }))
+  [from, to] =
+    ends.map(((out, round)) => Point.at(90.0 - F64(out) / 22_000.0, F64(round) * 1.4)) else return
+  walk =
+    List.filled_by(401, i => from.moved((to.up - from.up) * (F64(i) / 400.0 * sphere.earth_radius)))
+  gaps = walk.map(place => {
+    east = (place.lon - lon + 180.0).floor_mod(360.0) - 180.0
+    place.distance(
+      Point.at(place.lat.clamp(lat - 0.002, lat + 0.002), lon + east.clamp(-30.0, 30.0))
+    )
+  })
+
+  // A trial that starts on land takes no step.
+  if is_land and gaps[0] < 0.001 { return }
+  match world.first_hazard(leg_between(from, to)) {
+    some(hazard) => {
+      expect hazard == if is_land { :land(0) } else { :no_data }
+      expect gaps.any(gap => gap < 7.0)
+    }
+    none => expect walk.all(
+      place => world.coast.shore_at(place) is none
+        and world.sound(place, Moment.epoch()) is not none
+    )
+  }
+}
+
 test "a trial that starts on land is grounded, and one that starts off the grid is outside" {
   world = carried_by(calm(), [Land { name: "Isle", polygons: [box(-5.0, 5.0, 84.0, 86.0)] }])
   expect world.track_of(buoy_at(85.0, 0.0), 2).state(0) == :grounded(0)
