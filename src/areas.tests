@@ -28,6 +28,12 @@ test "a cap holds the pole, whether it's written as a box or as a ring" {
   }
 }
 
+test "an edge that goes just half of the way round goes the way that it's written" {
+  (eastern, western) = (Areas([box(0.0, 180.0, 70.0, 75.0)]), Areas([box(-180.0, 0.0, 70.0, 75.0)]))
+  expect eastern.has(72.0, 90.0) and not eastern.has(72.0, -90.0)
+  expect western.has(72.0, -90.0) and not western.has(72.0, 90.0)
+}
+
 test "a ring in the south holds the South Pole" {
   areas = Areas([polygon(spaced(0.0, 90.0, 4).map(lon => (lon, -70.0)))])
   expect areas.has(-80.0, 10.0) and not areas.has(80.0, 10.0)
@@ -110,6 +116,22 @@ test "the borders of many triangles are found in a box as a plain search finds t
       not is_apart
     })
   })
+}
+
+// The place is moved a little off the corners' lattice, in a direction that no side can have.
+test "a triangle over the date line holds a place if that's on the same side of all its edges" (
+  corners: [(Quarters, Quarters); 3],
+  place: (Quarters, Quarters),
+) {
+  areas = Areas([polygon(corners.map(((x, y)) => (180.0 + exact_lon_of(x), F64(y) / 4.0)))])
+  (x, y) = (F64(place.0) + 0.5, F64(place.1) + 0.5003)
+  sides = [(0, 1), (1, 2), (2, 0)].map(((i, j)) => {
+    ((ax, ay), (bx, by)) = (corners[i], corners[j])
+    F64(bx - ax) * (y - F64(ay)) - F64(by - ay) * (x - F64(ax))
+  })
+
+  expect areas.has(y / 4.0, 155.0 + x / 4.0)
+    == (sides.all(side => side > 0.0) or sides.all(side => side < 0.0))
 }
 
 fn exact_lon_of(quarters: Quarters) -> F64 { F64(quarters) / 4.0 - 25.0 }

@@ -56,6 +56,36 @@ test "the pole isn't made up from a distant row or a part of a circle" {
   expect Field(eastward([-89.5, -88.5], spaced(0.0, 30.0, 12))).has_data(-90.0, 10.0)
 }
 
+test "one blank in the last row leaves the pole without data" {
+  lats = spaced(each(88.0, 87.5), 1.0, 3)
+  field = Field(samples(lats, spaced(0.0, 30.0, 12), none, place => {
+    if place.lat == lats[2] and place.lon == 30.0 { none } else { vec3(0.3, 0.0, 0.0) }
+  }))
+
+  expect not field.has_data(each(90.0, 89.9), -150.0) and field.has_data(89.0, -150.0)
+}
+
+// A row at 90°N is one place, but a file may well give it a different velocity for each longitude.
+test "the velocity doesn't jump at the pole or the date line, whatever the grid holds" (
+  speeds: [(i8, i8); 12],
+  has_pole_row: Bool,
+  lon: Longitude,
+) {
+  lats = spaced(if has_pole_row { 88.0 } else { 87.5 }, 1.0, 3)
+  var given = eastward(lats, spaced(-180.0, 90.0, 4))
+  for i, (east, north) in speeds { given[i].velocity = (F64(east), F64(north)) }
+  field = Field(given)
+  pairs = [
+    (Point.at(90.0, 0.0), Point.at(89.999999, lon)),
+    (Point.at(88.7, 179.999999), Point.at(88.7, -179.999999)),
+  ]
+  for (first, second) in pairs {
+    here = field.velocity(first, any_time) else panic("the grid is full")
+    there = field.velocity(second, any_time) else panic("the grid is full")
+    expect (here - there).length() < 0.001 and here.dot(first.up).abs() < 1e-9
+  }
+}
+
 test "a blank point takes the four cells around it out of the data" {
   field = arctic(place => if place.lat == 80.0 and place.lon == 0.0 { none } else { place.east() })
   expect not field.has_data(each(78.1, 81.9), each(-9.9, 9.9))

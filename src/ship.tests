@@ -19,6 +19,21 @@ test "an area is in reach from its first date to its last, and on no other" {
   expect not dates.any(on => ship.can_reach(on, Point.at(85.0, 5.0)))
 }
 
+test "every part of an area is in reach, but not a hole in one" {
+  ship = Ship.parse(`
+    {"features": [{"properties": {"from": "2027-08-01", "to": "2027-08-01"},
+      "geometry": {"type": "MultiPolygon", "coordinates": [
+        [[[0, 80], [9, 80], [9, 82], [0, 82]]],
+        [[[20, 80], [29, 80], [29, 82], [20, 82]], [[24, 80.5], [26, 80.5], [25, 81.5]]]]}},
+      {"properties": {"from": "2027-08-01", "to": "2027-08-01"},
+      "geometry": {"type": "Polygon", "coordinates":
+        [[[40, 80], [49, 80], [49, 82], [40, 82]], [[44, 80.5], [46, 80.5], [45, 81.5]]]}}]}
+    `)
+  expect [5.0, 15.0, 21.0, 25.0, 41.0, 45.0].map(
+    lon => ship.can_reach(date("2027-08-01"), Point.at(81.0, lon))
+  ) == [true, false, true, false, true, false]
+}
+
 test "an area needs its dates, in order" {
   expect Ship.parse(plan.replace("08-01", each("08-32", "8-1"))) fails json.Error {
     path: "features[0].properties.from",
