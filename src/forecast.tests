@@ -1,6 +1,8 @@
 import ./coast { Coast, Land }
 import ./field { Field }
-import ./fixtures { august, box, buoy_at, calm, samples, ship_in, spaced }
+import ./fixtures {
+  arctic, august, box, buoy_at, calm, exact_buoy_at, moment, samples, ship_in, spaced,
+}
 import ./sphere { Point }
 
 // A current runs south from the buoy to the grid's edge at 84°N. An island blocks its eastern half,
@@ -29,6 +31,22 @@ test "trials that ground or leave the data aren't recoverable, even where the sh
 test "a seed repeats its tracks, however many trials there are, and another seed doesn't" {
   expect run_south(3, 7).tracks == run_south(5, 7).tracks[..3]
   expect run_south(3, 7).tracks.all(track => not run_south(3, 8).tracks.has(track))
+}
+
+test "no two trials take the same track" {
+  starts = run_south(20, 1).tracks.map(track => track.afloat[0])
+  expect starts.all(start => starts.count(other => other == start) == 1)
+}
+
+test "the trials set out at the time of the fix" {
+  world = World { winds: calm(), currents: arctic(p => p.north() * 0.5), coast: Coast([]) }
+  buoy = Buoy {
+    ..exact_buoy_at(80.0, 0.0),
+    time: time.Timestamp.of(moment("2027-08-01T09:30:00Z")),
+  }
+
+  forecast = Forecast.launch(world, buoy, Ship { zones: [] }, august(1), 1, 1)
+  expect forecast.tracks[0].afloat[0].distance(Point.at(80.0, 0.0)).is_near(4500.0, 1.0)
 }
 
 test "the search region is of the drifting trials, and the recovery region of those in reach" {

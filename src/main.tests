@@ -97,6 +97,34 @@ test "where the blank is at sea, the buoy leaves the data and is out of the ship
   })
 }
 
+test "the window is as long as --window allows, which is 3 days unless it's given" with scenarios {
+  with_tool(() => {
+    write_file("coast", open_sea)
+    write_file("currents", south_current.replace("-0.5", "0"))
+    write_file("ship", ship_plan.replace("08-03", "08-01").replace("84.7", "86"))
+    (option, last) = each(("", "03"), (" --window 1", "01"), (" --window 4", "04"))
+    expect run_command("{inputs} --trials 2{option}").stdout
+      .contains("Best recovery window: 2027-08-01 to 2027-08-{last}\n")
+  })
+}
+
+test "the same seed prints the same forecast, and another seed prints other days" with scenarios {
+  with_tool(() => {
+    write_file("buoy", `{"time": "2027-08-01T12:00:00Z", "lat": 84.9, "lon": 180}`)
+    first = run_command("{inputs} --trials 9 --seed 5")
+    expect first.exit_code == 0 and run_command("{inputs} --trials 9 --seed 5") == first
+    expect run_command("{inputs} --trials 9 --seed 6").stdout.lines()[4] != first.stdout.lines()[4]
+  })
+}
+
+test "the forecast ends with whichever grid ends first" with scenarios {
+  with_tool(() => {
+    write_file("currents", calm_winds)
+    write_file(each("winds", "currents"), calm_winds.replace("08-05", "08-03"))
+    expect run_command("{inputs} --trials 2").stdout.contains("Grounding risk by 2027-08-02")
+  })
+}
+
 test "a bad file is named, with what's wrong in it" with scenarios {
   with_tool(() => {
     write_file("currents", south_current.replace("-0.5", "-50"))

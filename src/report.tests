@@ -47,6 +47,77 @@ test "a report has the days, the risks and the window" {
     """
 }
 
+// A trial has a place for each day that it lasts, and is in the ship's reach at 0 to 4.
+type Northing = Int where 0 <= it <= 9
+type Northings = List<Northing> where it.size <= 3
+type Fates = List<(Northings, Bool)> where 1 <= it.size <= 12
+type Stay = Int where 1 <= it <= 3
+
+fn lat_of(northing: Northing) -> F64 { 80.05 + F64(northing) / 10.0 }
+
+fn number(text: Str) -> F64 {
+  text.trim_chars(ascii_set(",.")).to_float() else panic("it's a number")
+}
+
+fn holds_share(northings: [Northing], lat: Str, lon: Str, km: Str, share: Int) -> Bool {
+  centre = Point.at(number(lat), number(lon))
+  inside =
+    northings.count(n => Point.at(lat_of(n), 10.0).distance(centre) <= number(km) * 1000.0 + 1e-6)
+  100 * inside >= share * northings.size
+}
+
+test "what's printed is true of the tracks" (fates: Fates, stay: Stay) {
+  tracks = fates.map(
+    ((path, is_grounded)) => track(path.map(n => lat_of(n)), if is_grounded { 0 } else { none })
+  )
+  lines = report_of(tracks, stay).lines().map(line => line.words().list().map(word => "{word}"))
+  for day in 0..3 {
+    cells = lines[3 + day]
+    afloat = fates.filter_map(((path, _)) => path.get(day))
+    grounded = fates.count(((path, is_grounded)) => is_grounded and path.size <= day)
+    counts = [afloat.size, grounded, fates.size - afloat.size - grounded, afloat.count(n => n <= 4)]
+    expect cells[5..] == counts.map(count => "{count}")
+    if afloat.is_empty() { continue }
+    expect holds_share(afloat, cells[1], cells[2], cells[3], 50)
+    expect holds_share(afloat, cells[1], cells[2], cells[4], 90)
+  }
+
+  if reached(fates, 0, 2).is_empty() { return }
+  at = lines.find_where(words => words.has("window:")) else panic("there's a window")
+  (first, last) = (day_of(lines[at][3]), day_of(lines[at][5]))
+  in_reach = reached(fates, first, last)
+  expect last - first < stay and lines[at + 1].has("({in_reach.size}")
+  expect [0, 1, 2].all(start => reached(fates, start, start + stay - 1).size <= in_reach.size)
+
+  // The best day is the first of the window's days that has the most trials in reach.
+  best = day_of(lines[at + 2][2])
+  for day in first..=last {
+    (here, most) = (reached(fates, day, day).size, reached(fates, best, best).size)
+    expect first <= best <= last and if day < best { here < most } else { here <= most }
+  }
+
+  circle = lines[at + 3]
+  expect holds_share(
+    reached(fates, best, best).map(((path, _)) => path[best]),
+    circle[11],
+    circle[13],
+    circle[7],
+    90,
+  )
+  leaving = in_reach.count(((path, is_grounded)) => path.size < 3 and not is_grounded)
+  expect if leaving == 0 { lines.size == at + 4 } else { lines[at + 4].has("({leaving}") }
+}
+
+fn reached(fates: Fates, first: Int, last: Int) -> List<(Northings, Bool)> {
+  fates.filter(
+    ((path, _)) => [0, 1, 2].any(day => first <= day <= last and path.get(day) is some(0..=4))
+  )
+}
+
+fn day_of(date: Str) -> Int {
+  august(3).find_where(day => date.starts_with("{day}")) else panic("it's a date")
+}
+
 test "with nothing afloat there's no region and no window" {
   report = report_of([track([])], 3)
   expect report.lines()[3].words().list() == ["2027-08-01", "-", "-", "-", "-", "0", "0", "1", "0"]

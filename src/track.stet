@@ -56,6 +56,11 @@ pub fn World.follow(self, take trial: Trial, launched: Moment, dates: [Date]) ->
     }
   }
 
+  // The trial's errors age by the time that it has drifted.
+  claim before Trial.age(_, elapsed) {
+    last World.step(_, _, _, span) returned _ and elapsed == span
+  }
+
   // Each day's place is where the steps had got to by noon.
   claim every day, place in result.afloat {
     (noon(dates[day]) == launched and identical(place, (old trial).start))

@@ -73,7 +73,7 @@ test "each step over the pole or the date line goes where the forces send it" (
     winds: arctic(place => spin(vec3(1.0, 0.0, 0.0), 5.0, place)),
   }
 
-  buoy = buoy_at(target.lat, target.lon)
+  buoy = buoy_at(60.0, 0.0)  // Where the trial set out long ago mustn't matter.
   trial = Trial(buoy, seed, 0)
   lead = 2h + 1m * (Int(minutes_early) % 60)
   start = target.moved(exact_velocity(trial, axis, target) * -lead.float_seconds())

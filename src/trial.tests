@@ -70,6 +70,16 @@ test "a wind error fades over two days, and a new one of the same size takes its
   expect (products / squares).is_near(0.368, 0.05)
 }
 
+test "a trial's errors never push it up or down" (
+  seed: Int,
+  lat: sphere.Latitude,
+  lon: sphere.Longitude,
+) {
+  place = Point.at(lat, lon)
+  velocity = Trial(buoy_at(80.0, 0.0), seed, 0).velocity(place, place.east(), place.north())
+  expect velocity.dot(place.up).abs() < 1e-12
+}
+
 test "with no errors, a trial is the buoy as it was given" (seed: Int, number: u16) {
   var trial = Trial(exact_buoy_at(80.0, 10.0), seed, number)
   trial.age(1h)
