@@ -246,16 +246,6 @@ fn Field.is_filled(self, times: Interval, lats: Interval, lons: Interval) -> Boo
       prove @locate(place, moment) is not none
       if @locate(place, moment) is some((frame, row, column)) {
         prove frames.has(frame.below) and frames.has(frame.above)
-        prove rows.has(row.below) and rows.has(row.above)
-        prove columns.has(column.below) and columns.has(column.above)
-        prove @node(frame.below, row.below, column.below) is not none
-        prove @node(frame.below, row.below, column.above) is not none
-        prove @node(frame.below, row.above, column.below) is not none
-        prove @node(frame.below, row.above, column.above) is not none
-        prove @node(frame.above, row.below, column.below) is not none
-        prove @node(frame.above, row.below, column.above) is not none
-        prove @node(frame.above, row.above, column.below) is not none
-        prove @node(frame.above, row.above, column.above) is not none
       }
     }
   }

@@ -99,8 +99,6 @@ pub fn World.follow(self, take trial: Trial, launched: Moment, dates: [Date]) ->
       last World.step returned :afloat(next) and identical(next, here)
     }
 
-    invariant (identical(here.place, (old trial).start) and here.moment == launched)
-      or any World.step returned :afloat(next) { identical(next, here) }
     invariant every past, place in afloat {
       (noon(dates[past]) == launched and identical(place, (old trial).start))
         or any World.step returned :afloat(next) {

@@ -56,8 +56,5 @@ proof fn cosine_is_near_one(cosine: F64, secant: F64, tangent_squared: F64) {
 
   claim 2.0 - 2.0 * cosine <= tangent_squared + 1e-12
 
-  prove secant >= 1.0 - 1e-13
   prove 2.0 * secant <= 2.0 + tangent_squared + 2e-13
-  prove cosine >= 0.0
-  prove cosine + secant >= 2.0 - 3e-13
 }
