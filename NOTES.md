@@ -12,9 +12,11 @@
 ## Rules that must always hold
 1. Every trial is drifting, grounded or outside the data, and each day those counts total the
    number launched.
-2. Once a track has left the data it never counts as recoverable, even if it would have come back.
+2. Once a track has left the data, however briefly, it never counts as recoverable, even if it would
+   have come back.
 3. Crossing the date line or the pole never makes a track jump.
-4. No track passes through land, however thin, and a grounded trial stays grounded.
+4. No track passes through land, however thin, and a grounded trial stays grounded. No track ends
+   until it meets land or a lack of data.
 5. The ship is only sent where and when it can go, and no other window reaches more trials.
 6. A search region holds at least the share of the drifting trials that it says it does.
 7. The same files and seed give the same forecast.

@@ -81,21 +81,38 @@ errors that you give. Nothing here has been compared with a real buoy's track.
   launched.
 - A trial is recoverable exactly when it's drifting and one of the ship's areas has both its place
   and that date. From the day that it's grounded or outside the data, it never is.
-- A trial is drifting only at a noon and a place for which both grids give a velocity. No step that
-  leaves it afloat ends without data, or meets a coast that the search finds.
+- A trial is drifting only at a noon and a place that's off the land, and for which both grids give
+  a velocity. The program looks both up at each noon.
+- A track is a chain of steps of at most an hour. Each starts where and when the last one ended, and
+  each day's place is where they had got to by noon.
+- No step jumps, at the pole, the date line or anywhere else: its ends are no farther apart than its
+  velocity takes it, with up to 10 m allowed for rounding. That's for steps of up to 1,000 km, from
+  a place that's on the globe's surface, where each step is proved to leave it.
+- A step leaves a trial afloat only if every moment of it was searched, in a box of latitudes and
+  longitudes where no coast was found and both grids have a velocity throughout.
+- A track ends early only if its start or a noon's place is on land, if its start or a step's middle
+  or end has no data, or if the search finds a coast or a lack of data in the box around one
+  millisecond of a step. It ends at the first that the search finds.
 - No run of days that the ship could stay reaches more trials than the chosen window, and there's no
   window only if no trial is ever recoverable.
-- A circle holds at least its share of the places that it's drawn around, and is the smallest about
-  its centre that does, to 100 m.
+- A day's circles hold at least their share of its drifting trials, and the window's circle its
+  share of those in reach. Each is the smallest about its centre that does, to 100 m.
 
-Those proofs rely on the grid lookup, the polygon searches and the distance formula, which are only
-tested.
+The compiler also checks that a forecast can't use the clock, the environment or unseeded random
+numbers.
 
-**Only tested:** that no track jumps at the date line or the pole, against tracks that are known
-exactly; that a track goes on until it meets land or a lack of data; the balance of forces, also
-against a separate model with inertia; the trials' scatter, and that a seed repeats; reading the
-files; which places go into a circle; ties between windows; and the printed report.
+**Those proofs stop at the geometry,** which is only tested, with generated inputs against plain
+searches and known figures: that a box holds its part of a step; that the polygon searches find the
+right land, coast or ship's area; that a grid turns a box down only if it does lack data; that a
+place's latitude and longitude match its position in space, and that a track starts on the surface;
+and the distance formula. So "no track passes through land or a blank" is proved only as far as the
+boxes and the coast search are right.
+
+**Also only tested:** that a step goes the right way and the whole distance, to a metre over the pole
+and the date line; that a grid's velocities are right, and don't jump there; the balance of forces,
+also against a separate model with inertia; the trials' scatter; that a seed repeats; reading the
+files and the options; ties between windows; and that the printed report is true of the tracks.
 
 On four cores, a year of six-hourly winds at 1° (a 500 MB file) and a coast with a million corners
-take 4 s and 1.9 GB for 1,000 trials, and 13 s for 20,000.
+take 6 s and 1.8 GB for 1,000 trials, and 24 s for 20,000.
 Each trial keeps about 50 bytes a day, and a run that memory can't hold stops with exit code 102.

@@ -144,8 +144,7 @@ fn World.sound(self, place: Point, moment: Moment) -> Sounding? {
 fn World.step(self, trial: Trial, from: Sounding, span: Duration) -> Step {
   spec early = from.leg(from.velocity(trial), span / 2)
 
-  // With data halfway, the trial takes the leg for the velocity there, and that leg decides its
-  // fate.
+  // With data halfway, the trial's fate is that of the leg at the velocity there.
   claim if @sound(early.to, early.end) is some(middle) {
     @is_outcome(from.leg(middle.velocity(trial), span), result)
   } else {
