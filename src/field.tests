@@ -142,3 +142,9 @@ test "what isn't a whole grid is refused" {
   expect refusal([0, 1, 3].flat_map(n => eastward([70.0, 71.0], [0.0, 1.0], any_time + 1h * n)))
     .contains("times skip from 1970-01-01T01:00:00Z to 1970-01-01T03:00:00Z")
 }
+
+test "one time in the middle of a long gap doesn't hide it" {
+  hours = [0, 6, 12, 252, 492, 498, 504]
+  expect refusal(hours.flat_map(n => eastward([70.0, 71.0], [0.0, 1.0], any_time + 1h * n)))
+    .contains("times skip from 1970-01-01T12:00:00Z to 1970-01-11T12:00:00Z")
+}
