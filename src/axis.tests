@@ -22,3 +22,48 @@ test "a circle is closed only if its ticks go all the way round" {
   expect ticks_around([170, 190]) == [170, 190]
   expect ticks_around([0, 10, 20, 180, 190, 200]) fails Gap { .. }
 }
+
+// Returns the ticks of an even axis, where `dropped` says how many are left out after each.
+fn thinned(first: Int, spacing: Int, dropped: [Int]) -> List<Int> {
+  var ticks: List<Int> = [first]
+  for i, count in dropped { ticks.push(ticks[i] + spacing * (count + 1)) }
+  ticks
+}
+
+type Dropped = Int where 0 <= it <= 12
+type Drops = List<Dropped> where it.size <= 8
+type Degree = Int where 0 <= it < 360
+
+// The ticks on either side are kept, to show what the spacing should be.
+test "an axis is refused exactly if ticks were dropped from within it" (dropped: Drops) {
+  ticks = thinned(0, 6, dropped.map(count => Int(count)))
+  values = Set.of(ticks + [-12, -6, ticks[dropped.size] + 6, ticks[dropped.size] + 12])
+  if dropped.any(count => count > 0) {
+    expect Axis(values) fails Gap { .. }
+  } else {
+    expect Axis(values).ticks.size == values.size
+  }
+}
+
+test "a circle is never closed over dropped ticks, wherever they are" (
+  dropped: Drops,
+  first: Degree,
+) {
+  var ticks = thinned(first, 2, dropped.map(count => Int(count)))
+  for tick in ticks[dropped.size]..first + 360 by 2 { ticks.push(tick) }
+  accepted = ticks_around(ticks.map(tick => tick % 360)) catch _ { List<Int>() }
+  expect accepted.any(tick => accepted.has(tick + 360)) == dropped.all(count => count == 0)
+}
+
+type Spacing = Int where 1 <= it <= 179
+type Spacings = List<Spacing> where it.size <= 4
+
+test "an axis may get finer and then coarser, and may have a short step here and there" (
+  finer: Spacings,
+  coarser: Spacings,
+) {
+  stages = finer.sorted().reversed() + coarser.sorted()
+  ticks = thinned(0, 1, stages.flat_map(spacing => List.filled(2, spacing - 1)))
+  expect Axis(Set.of(ticks)).ticks == ticks
+  expect Axis(Set.of([0, 6, 12, 13, 19, 25, 26, 32, 38])).ticks.size == 9
+}
