@@ -67,3 +67,7 @@ test "an axis may get finer and then coarser, and may have a short step here and
   expect Axis(Set.of(ticks)).ticks == ticks
   expect Axis(Set.of([0, 6, 12, 13, 19, 25, 26, 32, 38])).ticks.size == 9
 }
+
+test "a circle with one short step is closed, wherever that step is" (first: Degree) {
+  expect ticks_around(List.filled_by(52, i => (first + 7 * i) % 360)).size == 53
+}
