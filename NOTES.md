@@ -31,8 +31,9 @@
 - Without `--days`, it's an error if both grids are steady, or if one ends before the first noon.
 - A tie between windows goes to the one whose daily `recoverable` counts add up to more, and then to the
   earliest. A window never begins or ends on a day with no chance, so it may be shorter than `--window`.
-- A grid is refused if a spacing on any axis is over 1.5 times those beside it, as that means rows were
-  dropped. Longitudes may have one such gap, which is the grid's edge. With none, the grid circles the globe.
+- A grid is refused if a spacing on any axis is over 1.5 times those beside it, or a run of them is, as
+  that means rows were dropped. So an axis may step finer and then coarser, but not coarser and then finer.
+- Longitudes may have one such gap, which is the grid's edge. With none, the grid circles the globe.
 - A grid that circles the globe covers a pole if its last row is less than one spacing from it. The
   velocity there is that row's mean, or blank if any of the row is.
 - A grid point may be repeated, as at -180 and 180, only with the same velocity.

@@ -19,17 +19,34 @@ pub spec fn Interval.has(self, value: Int) -> Bool { @low <= value <= @high }
 pub data Gap { from: Int, to: Int }
 
 // Sorts the values, and refuses them if they have a gap. Interpolating over one would hide that a
-// track had left the data.
-pub fn Axis.new(values: Set<Int>) -> Axis {
+// track had left the data. On a circle, the highest value is the lowest one again.
+pub fn Axis.new(values: Set<Int>, is_circle: Bool = false) -> Axis {
   ticks = values.keys().sorted()
   spacings = List.filled_by(max(ticks.size - 1, 0), i => ticks[i + 1] - ticks[i])
-  for i, spacing in spacings {
-    // Comparing with the wider neighbour lets a forecast go from 3 hours apart to 6.
-    widest = [i - 1, i + 1].filter_map(j => spacings.get(j)).max() else continue
-    if is_gap(spacing, widest) { fail Gap { from: ticks[i], to: ticks[i + 1] } }
-  }
-
+  if find_gap(spacings, is_circle) is some(i) { fail Gap { from: ticks[i], to: ticks[i + 1] } }
   Axis { ticks }
+}
+
+// The spacing may change for good, as when a forecast goes from 3 hours apart to 6. But one wide
+// spacing by itself is a gap, and so is a run of them between narrower ones. A run is compared with
+// two spacings on each side, so that an odd short step doesn't make the rest look wide.
+fn find_gap(spacings: [Int], is_circle: Bool) -> Int? {
+  places = List.filled_by(spacings.size, i => i)
+  last_narrowing = places.last_where(i => stands_out(spacings, is_circle, i, [1, 2]))
+  places.first_where(i => {
+    narrows_again = last_narrowing is some(end) and (is_circle or i <= end)
+    stands_out(spacings, is_circle, i, [-1, 1])
+      or (narrows_again and stands_out(spacings, is_circle, i, [-2, -1]))
+  })
+}
+
+// Whether a spacing is a gap beside all of those that are at these offsets from it, if any are.
+fn stands_out(spacings: [Int], is_circle: Bool, at: Int, offsets: [Int]) -> Bool {
+  others = offsets.filter_map(offset => {
+    spacings.get(if is_circle { (at + offset).floor_mod(spacings.size) } else { at + offset })
+  })
+
+  others.max() is some(widest) and is_gap(spacings[at], widest)
 }
 
 // Months and Gaussian latitudes are a little uneven, while one dropped tick doubles the spacing.
@@ -47,8 +64,9 @@ pub fn Axis.around(values: Set<Int>, period: Int) -> Axis {
   first = before.find_max_by(spacing => spacing) else panic("there are two ticks")
   var unrolled = Set.of(ticks.map(tick => if tick < ticks[first] { tick + period } else { tick }))
   neighbour = max(before[(first + count - 1) % count], before[(first + 1) % count])
-  if not is_gap(before[first], neighbour) { unrolled.add(ticks[first] + period) }
-  Axis(unrolled)
+  is_circle = not is_gap(before[first], neighbour)
+  if is_circle { unrolled.add(ticks[first] + period) }
+  Axis(unrolled, is_circle)
 }
 
 // Returns none for a value beyond either end.
