@@ -148,3 +148,12 @@ test "one time in the middle of a long gap doesn't hide it" {
   expect refusal(hours.flat_map(n => eastward([70.0, 71.0], [0.0, 1.0], any_time + 1h * n)))
     .contains("times skip from 1970-01-01T12:00:00Z to 1970-01-11T12:00:00Z")
 }
+
+test "a wide grid with few columns doesn't reach round the far side of the globe" {
+  expect not Field(eastward([70.0, 85.0], [-75.0, 75.0])).has_data(80.0, 180.0)
+  expect not Field(eastward([70.0, 85.0], [-110.0, 0.0, 110.0])).has_data(80.0, 180.0)
+}
+
+test "a grid that could be either half of the globe is refused" {
+  expect refusal(eastward([70.0, 85.0], [0.0, 180.0])).contains("needs a third between them")
+}
