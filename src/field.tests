@@ -157,3 +157,28 @@ test "a wide grid with few columns doesn't reach round the far side of the globe
 test "a grid that could be either half of the globe is refused" {
   expect refusal(eastward([70.0, 85.0], [0.0, 180.0])).contains("needs a third between them")
 }
+
+type Degree = Int where -180 <= it < 180
+type Spacing = Int where 1 <= it <= 179
+type Columns = Int where 0 <= it <= 3
+
+// The grid is a few columns short of the most that fit.
+test "an even grid has data beyond its last column only if there's no room for another" (
+  first: Degree,
+  spacing: Spacing,
+  fewer: Columns,
+) {
+  columns = max(359 / spacing + 1 - fewer, 2)
+  lons = List.filled_by(columns, i => F64((first + spacing * i) % 360))
+  field = Field(eastward([70.0, 85.0], lons))
+  is_global = columns * spacing >= 360
+  expect field.has_data(80.0, lons[0] + 0.5) and field.has_data(80.0, lons[columns - 1] - 0.5)
+  expect field.has_data(80.0, lons[columns - 1] + 0.5) == is_global
+  expect field.has_data(90.0, 0.0) == is_global
+}
+
+test "a grid circles the globe even if its longitudes were rounded" {
+  (columns, places) = each((7, 0), (16, 0), (512, 1), (4320, 2))
+  lons = spaced(0.0, 360.0 / F64(columns), columns).map(lon => lon.round_to(places))
+  expect Field(eastward([70.0, 85.0], lons)).has_data(90.0, 0.0)
+}
