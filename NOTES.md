@@ -33,7 +33,8 @@
   earliest. A window never begins or ends on a day with no chance, so it may be shorter than `--window`.
 - A grid is refused if a spacing on any axis is over 1.5 times those beside it, or a run of them is, as
   that means rows were dropped. So an axis may step finer and then coarser, but not coarser and then finer.
-- Longitudes may have one such gap, which is the grid's edge. With none, the grid circles the globe.
+- A grid's edge is its widest spacing of longitude, if that's over 1.5 times those beside it or over a
+  degree wider. Otherwise the grid circles the globe. Just two opposite longitudes are refused.
 - A grid that circles the globe covers a pole if its last row is less than one spacing from it. The
   velocity there is that row's mean, or blank if any of the row is.
 - A grid point may be repeated, as at -180 and 180, only with the same velocity.

@@ -64,7 +64,10 @@ pub fn Axis.around(values: Set<Int>, period: Int) -> Axis {
   first = before.find_max_by(spacing => spacing) else panic("there are two ticks")
   var unrolled = Set.of(ticks.map(tick => if tick < ticks[first] { tick + period } else { tick }))
   neighbour = max(before[(first + count - 1) % count], before[(first + 1) % count])
-  is_circle = not is_gap(before[first], neighbour)
+
+  // In a grid with few columns, the edge needn't be much wider than a cell. Rounding can only
+  // account for a degree.
+  is_circle = not is_gap(before[first], neighbour) and before[first] - neighbour <= period / 360
   if is_circle { unrolled.add(ticks[first] + period) }
   Axis(unrolled, is_circle)
 }

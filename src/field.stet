@@ -93,6 +93,10 @@ fn Field.blank(samples: [Sample]) -> Field {
     fail Problem { message: "a grid needs at least two latitudes and two longitudes" }
   }
 
+  if lons.size == 2 and lons.any(lon => lons.has(lon + full_circle / 2)) {
+    fail Problem { message: "a grid with two opposite longitudes needs a third between them" }
+  }
+
   if times.size > 0 and samples.any(sample => sample.time is none) {
     fail Problem { message: "some rows have a time and some don't" }
   }
