@@ -135,3 +135,9 @@ test "a triangle over the date line holds a place if that's on the same side of 
 }
 
 fn exact_lon_of(quarters: Quarters) -> F64 { F64(quarters) / 4.0 - 25.0 }
+
+test "land with a corner on the date line, given as both 180 and -180, doesn't take in the pole" {
+  corners = [(170.0, 70.0), (180.0, 70.0), (-180.0, 70.0), (-180.0, 72.0), (-170.0, 75.0)]
+  areas = Areas([polygon(corners + [(170.0, 75.0)])])
+  expect areas.has(71.0, 175.0) and not areas.has(85.0, 0.0)
+}
