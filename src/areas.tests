@@ -141,3 +141,58 @@ test "land with a corner on the date line, given as both 180 and -180, doesn't t
   areas = Areas([polygon(corners + [(170.0, 75.0)])])
   expect areas.has(71.0, 175.0) and not areas.has(85.0, 0.0)
 }
+
+type Rise = Int where 0 <= it <= 3
+type Spelling = east | west | east_then_west | west_then_east
+
+// Returns a line of steps from `west`, each 30° wide and that many degrees north of `lat`.
+fn staircase(west: F64, lat: F64, rises: [Rise]) -> List<(F64, F64)> {
+  var corners = List<(F64, F64)>()
+  for i, rise in rises {
+    for lon in spaced(west + 30.0 * F64(i), 30.0, 2) { corners.push((lon, lat + F64(rise))) }
+  }
+
+  corners
+}
+
+fn Spelling.lons(self) -> List<F64> {
+  match self {
+    :east => [180.0]
+    :west => [-180.0]
+    :east_then_west => [180.0, -180.0]
+    :west_then_east => [-180.0, 180.0]
+  }
+}
+
+// The shape is a cap, or a patch from 120°E to 120°W.
+test "a shape holds the same places, however its corners on the date line are written" (
+  is_cap: Bool,
+  souths: [Rise; 12],
+  norths: [Rise; 12],
+  spellings: [Spelling; 24],
+  is_reversed: Bool,
+) {
+  outline = if is_cap {
+    staircase(0.0, 70.0, souths)
+  } else {
+    staircase(120.0, 70.0, souths[4..8]) + staircase(120.0, 75.0, norths[4..8]).reversed()
+  }
+
+  var corners = List<(F64, F64)>()
+  for i, (lon, lat) in outline {
+    if lon != 180.0 {
+      corners.push((lon, lat))
+    } else {
+      corners.extend(spellings[i].lons().map(written => (written, lat)))
+    }
+  }
+
+  if is_reversed { corners.reverse() }
+  areas = Areas([polygon(corners)])
+  for column, lon in spaced(15.0, 30.0, 12) {
+    for lat in spaced(69.5, 1.0, 11) {
+      is_below_top = is_cap or (4 <= column < 8 and lat < 75.0 + F64(norths[column]))
+      expect areas.has(lat, lon) == (lat > 70.0 + F64(souths[column]) and is_below_top)
+    }
+  }
+}
