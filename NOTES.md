@@ -41,6 +41,6 @@
 - A wind's part over 150 m/s or a current's over 10 m/s is refused, as a fill value or a wrong unit. So
   are far-fetched numbers and unknown names in the buoy's file.
 - A polygon's edges are straight in longitude and latitude, and go the shorter way round, except that
-  a side of a box from -180 to 180 goes all the way. A ring that circles the globe holds the nearer
-  pole. Lines and points are refused.
+  one from -180 to 180 goes all the way if the ring would otherwise double back, as at a side of a box.
+  A ring that circles the globe holds the nearer pole. Lines and points are refused.
 - Only none of the trials is printed as 0.0%, and only all of them as 100.0%.

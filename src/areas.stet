@@ -42,16 +42,22 @@ fn ring_edges(positions: [Position]) -> List<Edge> {
     to = ring[(i + 1) % ring.size]
     (before, after) = (ring[(i + ring.size - 1) % ring.size], ring[(i + 2) % ring.size])
     (start, end) = (from.corner(), to.corner())
-
-    // From -180 to 180 is a whole parallel if it's a side of a box, and otherwise no distance.
     written = to.lon - from.lon
-    is_parallel = written.abs() == 360.0 and (before.lon == from.lon or after.lon == to.lon)
-    is_as_written = is_parallel or written.abs() == 180.0
+    is_as_written = written.abs() == 180.0 or goes_all_round(before, from, to, after)
     turn = if is_as_written { written } else { edge.shorter_turn(start.x, end.x) }
     edge.each_piece(start, end, turn, piece => edges.push(piece))
   }
 
   edges
+}
+
+// From -180 to 180 is no distance, unless the ring would then double back along that meridian, as
+// it would at a side of a box.
+fn goes_all_round(before: Position, from: Position, to: Position, after: Position) -> Bool {
+  if (to.lon - from.lon).abs() != 360.0 { return false }
+  on_meridian = [before, from, to, after].filter(at => at.corner().x == from.corner().x)
+  lats = on_meridian.map(at => at.lat)
+  not lats.is_sorted() and not lats.reversed().is_sorted()
 }
 
 fn Position.corner(self) -> Corner { vec2(sphere.standard_longitude(@lon), @lat) }
