@@ -319,3 +319,15 @@ test "errors in the grids spread the tracks as theory says, at the pole as elsew
   // Thin ice moves at 1.95% of the wind, and one day is half of that error's memory.
   expect scatter(Buoy { ..exact, wind_error: 2.0, ice_thickness_m: 0.0 }, 1).is_near(3110.0, 200.0)
 }
+
+test "a track crosses the date line and the pole in a sea that's a hole in the land" {
+  sea = fixtures.polygon(spaced(-180.0, 30.0, 12).map(lon => (lon, 75.0)))
+  lands = lands_of([Polygon { rings: box(-180.0, 180.0, -90.0, 90.0).rings + sea.rings }])
+  (currents, buoy) = if each(true, false) {
+    (arctic(place => place.east() * 0.3), exact_buoy_at(85.0, 179.0))
+  } else {
+    (transpolar_stream(), exact_buoy_at(90.0, 0.0))
+  }
+
+  expect carried_by(currents, lands).track_of(buoy, 2).state(1) is :drifting(_)
+}
