@@ -196,3 +196,37 @@ test "a shape holds the same places, however its corners on the date line are wr
     }
   }
 }
+
+type Sea = ring | cut_ring | patch | split_patch | notches
+
+// The land is all of the map north of 60°N, but for a sea round the pole or over the date line. The
+// boxes that are tried have their corners between the staircases' lines.
+test "a border is found only where inside meets outside, wherever the map is cut" (
+  sea: Sea,
+  counts_from_0: Bool,
+  souths: [Rise; 12],
+  norths: [Rise; 12],
+) {
+  (low, high) = (staircase(-180.0, 70.0, souths), staircase(-180.0, 75.0, norths))
+  (western, eastern) = (high[..4] + low[..4].reversed(), low[20..].reversed() + high[20..])
+  cut = if counts_from_0 { 0.0 } else { -180.0 }
+  map = box(cut, cut + 360.0, 60.0, 90.0).rings
+  top: List<(F64, F64)> = [(180.0, 90.0), (-180.0, 90.0)]
+  rings = match sea {
+    :ring => map + polygon(low).rings
+    :cut_ring => map + polygon(low + top).rings
+    :patch => map + polygon(eastern + western).rings
+    :split_patch => map + polygon(eastern).rings + polygon(western).rings
+    :notches => polygon(eastern + top + western + [(-180.0, 60.0), (180.0, 60.0)]).rings
+  }
+
+  areas = Areas([Polygon { rings }])
+  for lon in spaced(-180.0, 30.0, 12) {
+    (west, east) = (sphere.standard_longitude(lon - 15.0), lon + 15.0)
+    for south in spaced(59.5, 1.0, 31) {
+      north = min(south + 1.0, 90.0)
+      inside = [south, north].sum(lat => [west, east].count(side => areas.has(lat, side)))
+      expect (areas.border_in(Bounds { west, east, south, north }) == 0) == (0 < inside < 4)
+    }
+  }
+}
