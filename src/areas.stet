@@ -24,11 +24,15 @@ const borders_per_leaf = 8
 pub fn Areas.new(polygons: [Polygon]) -> Areas {
   var borders = List<Border>(), around_pole = List<Int>()
   for polygon, shape in polygons {
+    var outline = List<Edge>()
     for ring in shape.rings {
       edges = ring_edges(ring)
       if circles_north_pole(edges) { around_pole.push(polygon) }
-      for edge in edges { borders.push(Border { edge, polygon }) }
+      outline.append(edges)
     }
+
+    for lon in shape.cuts() { close_cut(edit outline, lon) }
+    for edge in outline { borders.push(Border { edge, polygon }) }
   }
 
   Areas { borders: Tree.of(edit borders), around_pole }
@@ -71,6 +75,31 @@ fn circles_north_pole(edges: [Edge]) -> Bool {
   }
 
   turn.abs() > 180.0 and weighted_lat / turn >= 0.0
+}
+
+// Returns the meridians that the polygon writes in two ways, such as -180 and 180. It may have been
+// cut along those, to lie flat on a map.
+fn Polygon.cuts(self) -> List<F64> {
+  var lons = @rings.flat_map(ring => ring.map(at => at.lon)).sorted()
+  lons.dedup()
+  lons
+    .filter(lon => lons.get(lons.partition_point(other => other < lon + 360.0)) == lon + 360.0)
+    .map(lon => sphere.standard_longitude(lon))
+}
+
+// Where the two sides of a cut meet, there's no border. What's left are the stretches that an odd
+// number of edges cover, and those lie between the edges' sorted ends, taken in pairs.
+fn close_cut(edit edges: List<Edge>, lon: F64) {
+  sides = edges.filter(edge => edge.runs_along(lon))
+  edges.retain(edge => not edge.runs_along(lon))
+  var ends = List<F64>()
+  for side in sides { ends.extend([side.from.y, side.to.y]) }
+  ends.sort()
+  for pair in ends.chunks(2) {
+    if pair[0] < pair[1] {
+      edges.push(Edge { from: vec2(lon, pair[0]), to: vec2(lon, pair[1]) })
+    }
+  }
 }
 
 fn Tree.of(edit borders: [Border]) -> Tree {
@@ -116,7 +145,9 @@ pub fn Areas.border_in(self, bounds: Bounds) -> Int? {
   var first: Int? = none
   bounds.each_piece((low, high) => {
     @borders.each_near(low, high, border => {
-      if border.edge.enters(low, high) { first = min(first else border.polygon, border.polygon) }
+      if border.edge.enters(low, high) and not border.edge.is_at_pole() {
+        first = min(first else border.polygon, border.polygon)
+      }
     })
   })
 

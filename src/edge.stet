@@ -38,6 +38,12 @@ pub fn Edge.enters(self, low: Corner, high: Corner) -> Bool {
   sides.any(side => side >= 0.0) and sides.any(side => side <= 0.0)
 }
 
+// Whether this edge has some length, and all of it is on that meridian.
+pub fn Edge.runs_along(self, lon: F64) -> Bool { @from.x == lon and @to.x == lon and @from != @to }
+
+// The top or the bottom of a map is only a point on the globe, and divides nothing.
+pub fn Edge.is_at_pole(self) -> Bool { @from.y == @to.y and @to.y.abs() == 90.0 }
+
 pub fn boxes_overlap(low: Corner, high: Corner, other_low: Corner, other_high: Corner) -> Bool {
   low.x <= other_high.x
     and other_low.x <= high.x
