@@ -152,3 +152,13 @@ test "a count has to be at least 1" with scenarios {
     expect result.exit_code == 2 and result.stderr.contains("must be at least 1")
   })
 }
+
+test "a buoy grounds on a southern shore that has the blank currents exactly on it" with scenarios {
+  with_tool(() => {
+    write_file("currents", south_current.replace("-0.5", "0.5").replace("83,", "86,"))
+    write_file("winds", calm_winds.replace(",0,0", ",0,15").replace(",86,", ",87,"))
+    write_file("buoy", exact_buoy.replace(`"lon"`, `"ice_thickness_m": 0, "lon"`))
+    write_file("coast", island.replace("82", "86").replace("83.9", "87"))
+    expect run_command("{inputs} --trials 2").stdout.contains("by 2027-08-04: 100.0% (2 of 2)")
+  })
+}
