@@ -230,3 +230,18 @@ test "a border is found only where inside meets outside, wherever the map is cut
     }
   }
 }
+
+// Tenths aren't exact as floats, and the place's longitude is written the other way.
+test "a polygon holds every place on its border, whichever way that faces" (
+  corners: [(Tenths, Tenths); 3],
+  is_hole: Bool,
+) {
+  triangle = polygon(corners.map(((x, y)) => (lon_of(x), lat_of(y))))
+  holed = Polygon { rings: box(160.0, 200.0, 50.0, 85.0).rings + triangle.rings }
+  areas = Areas([if is_hole { holed } else { triangle }])
+  for (ax, ay) in corners {
+    for (bx, by) in corners {
+      expect areas.has(F64(1200 + ay + by) / 20.0, F64(ax + bx - 3800) / 20.0)
+    }
+  }
+}
