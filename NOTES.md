@@ -43,5 +43,6 @@
 - A polygon's edges are straight in longitude and latitude, and go the shorter way round, except that
   one from -180 to 180 goes all the way if the ring would otherwise double back, as at a side of a box.
   A ring that circles the globe holds the nearer pole. Lines and points are refused.
-- A polygon's sides aren't a coast where they meet each other at -180 and 180, or lie along a pole.
+- A place on a polygon's border is in it. Its sides aren't a border, or a coast, where they meet each
+  other at -180 and 180, or lie along a pole.
 - Only none of the trials is printed as 0.0%, and only all of them as 100.0%.

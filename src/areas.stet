@@ -21,6 +21,9 @@ type Tree { low: Corner, high: Corner, borders: List<Border> = [], branches: Lis
 
 const borders_per_leaf = 8
 
+// A place within this many degrees of a border is on it, since 190.1 - 360 isn't quite -169.9.
+const rounding = 1e-12
+
 pub fn Areas.new(polygons: [Polygon]) -> Areas {
   var borders = List<Border>(), around_pole = List<Int>()
   for polygon, shape in polygons {
@@ -123,8 +126,20 @@ fn Tree.each_near(self, low: Corner, high: Corner, visit: fn(Border)) {
   for branch in @branches { branch.each_near(low, high, visit) }
 }
 
-// Returns the first polygon that the place is in.
+// Returns a polygon that the place is in, or on the border of.
 pub fn Areas.polygon_at(self, place: Point) -> Int? {
+  near = Bounds {
+    west: place.lon - rounding,
+    east: place.lon + rounding,
+    south: place.lat - rounding,
+    north: place.lat + rounding,
+  }
+
+  @polygon_around(place) else @border_in(near)
+}
+
+// Returns the first polygon that the place is in. A place on a border may count as in or out.
+fn Areas.polygon_around(self, place: Point) -> Int? {
   // Coming south from the pole, each border leads into its polygon or out of it.
   corner = vec2(place.lon, place.lat)
   var crossed = copy @around_pole
