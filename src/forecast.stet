@@ -31,9 +31,23 @@ pub fn Forecast.launch(
       and every day, place in track.afloat { world.is_at_sea_with_data(place, noon(dates[day])) }
   }
 
-  launched = buoy.time.moment()
-  tracks = parallel.filled_by(trials, i => world.follow(Trial(buoy, seed, i), launched, dates))
+  // Each track is its own trial's, and nothing changes it afterward.
+  claim every i, track in result.tracks { identical(track, run_trial(world, buoy, dates, seed, i)) }
+
+  tracks = parallel.filled_by(trials, i => run_trial(world, buoy, dates, seed, i))
   Forecast { dates: copy dates, tracks, ship }
+}
+
+fn run_trial(world: World, buoy: Buoy, dates: [Date], seed: Int, number: Int) -> Track {
+  // The track is followed from the time of the fix, so all that `follow` claims holds of it.
+  claim last World.follow(_, _, launched, asked) returned track
+    and launched == buoy.time.moment()
+    and asked == dates
+    and identical(result, track)
+  claim result.afloat.size <= dates.size
+  claim every day, place in result.afloat { world.is_at_sea_with_data(place, noon(dates[day])) }
+
+  world.follow(Trial(buoy, seed, number), buoy.time.moment(), dates)
 }
 
 pub fn Forecast.is_recoverable(self, track: Track, day: Size) -> Bool {

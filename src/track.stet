@@ -69,6 +69,11 @@ pub fn World.follow(self, take trial: Trial, launched: Moment, dates: [Date]) ->
       }
   }
 
+  // A trial that starts on land never drifts.
+  claim if @coast.shore_at((old trial).start) is some(shore) {
+    result.shore == shore and result.afloat.is_empty()
+  }
+
   // A track ends early only for cause, and is grounded only by land.
   claim if result.shore is some(shore) {
     @coast.shore_at((old trial).start) == shore
