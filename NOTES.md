@@ -4,10 +4,20 @@
 - **Does "never count as recoverable" reach back in time?** A trial stops counting at the moment that
   it leaves the data, and for good. It still counts on the days before, since a ship could have met
   it then, and a forecast for this week shouldn't depend on where the grids end next month. The
-  report says how many of the window's trials leave later, so the stricter figure is there too.
+  report says how many of the window's trials leave later, so the stricter figure is there too. It
+  can be far lower, and might favour another window.
 - **Can a grounded buoy be recovered?** It's taken that it can't, even inside the ship's area.
 - **What makes a window "most promising"?** It's taken to be the run of days, no longer than the
-  ship can stay, in which the most trials are within its reach at least once.
+  ship can stay, in which the most trials are within its reach at least once. The ship may
+  have no area on a day in the middle, and the best day's circle may be centred where it can't go.
+- **Is a strait inside the data if the grid has no point in it?** A cell whose four currents are all
+  blank and on land is still water, so a trial there can be recoverable. It could be outside instead.
+- **Should a trial be launched on land?** One whose position error puts it there is grounded, so a fix
+  200 m from shore has a risk of about 44% at once. Its start could be drawn again instead.
+- **How coarse may a grid be?** There's no limit. Six-hourly times that end with two or more ten-day
+  steps are taken as a change of spacing, and blended across.
+- **Which way does an edge from 100°W to 100°E go?** It's taken to go the shorter way, over the date
+  line. GeoJSON's standard would send it through 0°, as it would one from 170 to -170.
 
 ## Rules that must always hold
 1. Every trial is drifting, grounded or outside the data, and each day those counts total the
@@ -17,7 +27,7 @@
 3. Crossing the date line or the pole never makes a track jump.
 4. No track passes through land, however thin, and a grounded trial stays grounded. No track ends
    until it meets land or a lack of data.
-5. The ship is only sent where and when it can go, and no other window reaches more trials.
+5. A trial is only recoverable where and when the ship can go, and no other window reaches more trials.
 6. A search region holds at least the share of the drifting trials that it says it does.
 7. The same files and seed give the same forecast.
 

@@ -68,12 +68,14 @@ or in a cell with a blank corner, but a blank current on land counts as still wa
 
 **The coast** is a GeoJSON FeatureCollection of land, as Polygons or MultiPolygons, each with an
 optional `name`. **The ship's areas** are the same, with the properties `from` and `to`, which are
-dates and are both included. A polygon may cross the date line or circle the pole.
+dates and are both included. A polygon may cross the date line or circle the pole. Each edge goes the
+shorter way round, so give a side that's over 180° long a corner in its middle.
 
 ## What it leaves out
 The ice is in free drift: it doesn't jam against other ice, melt or feel tides, so near a coast or in
-winter pack it moves too freely. The percentages are shares of the trials, and only as good as the
-errors that you give. Nothing here has been compared with a real buoy's track.
+winter pack it moves too freely. It has no inertia, and the air's drag ignores the ice's own speed.
+The percentages are shares of the trials, and only as good as the errors that you give. Nothing here
+has been compared with a real buoy's track.
 
 ## How sure it is
 **Proved,** for every run that finishes:
@@ -82,9 +84,9 @@ errors that you give. Nothing here has been compared with a real buoy's track.
 - A trial is recoverable exactly when it's drifting and one of the ship's areas has both its place
   and that date. From the day that it's grounded or outside the data, it never is.
 - A trial is drifting only at a noon and a place that's off the land, and for which both grids give
-  a velocity. The program looks both up at each noon.
-- A track is a chain of steps of at most an hour. Each starts where and when the last one ended, and
-  each day's place is where they had got to by noon.
+  a velocity. The program looks both up at each noon. A trial that starts on land is grounded.
+- Each track in the forecast is a chain of steps of at most an hour, from the time of the fix. Each
+  starts where and when the last one ended, and each day's place is where they had got to by noon.
 - No step jumps, at the pole, the date line or anywhere else: its ends are no farther apart than its
   velocity takes it, with up to 10 m allowed for rounding. That's for steps of up to 1,000 km, from
   a place that's on the globe's surface, where each step is proved to leave it.
@@ -111,7 +113,9 @@ boxes and the coast search are right.
 **Also only tested:** that a step goes the right way and the whole distance, to a metre over the pole
 and the date line; that a grid's velocities are right, and don't jump there; the balance of forces,
 also against a separate model with inertia; the trials' scatter; that a seed repeats; reading the
-files and the options; ties between windows; and that the printed report is true of the tracks.
+files and the options, which includes finding a grid's edges and gaps, and a polygon's inside; that a
+trial starts near the fix; that a track's ending is labelled rightly as grounded or outside; ties
+between windows; and that the printed report is true of the tracks.
 
 On four cores, a year of six-hourly winds at 1° (a 500 MB file) and a coast with a million corners
 take 6 s and 1.8 GB for 1,000 trials, and 24 s for 20,000.
