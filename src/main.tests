@@ -162,3 +162,80 @@ test "a buoy grounds on a southern shore that has the blank currents exactly on 
     expect run_command("{inputs} --trials 2").stdout.contains("by 2027-08-04: 100.0% (2 of 2)")
   })
 }
+
+// A box's sides are its west, east, south and north.
+fn feature(properties: Str, sides: (F64, F64, F64, F64)) -> Text {
+  (west, east, south, north) = sides
+  ring = "[[{west}, {south}], [{east}, {south}], [{east}, {north}], [{west}, {north}]]"
+  geometry = "\{\"type\": \"Polygon\", \"coordinates\": [{ring}]}"
+  "\{\"properties\": \{{properties}}, \"geometry\": {geometry}}"
+}
+
+fn write_features(path: Str, features: [Text]) {
+  write_file(path, "\{\"features\": [{features.join(", ")}]}")
+}
+
+const first_day = `"from": "2027-08-01", "to": "2027-08-01"`
+
+const dead_calm = `
+  lat,lon,east,north
+  70,-60,0,0
+  70,0,0,0
+  70,60,0,0
+  88,-60,0,0
+  88,0,0,0
+  88,60,0,0
+  `
+
+// Ten trials lie scattered about 81°N 0°E. The ship's areas and the land only change how many are
+// recoverable, and the last line's circle.
+fn expect_circle(areas: [Text], lands: [Text], recoverable: Int, circle: Str) {
+  write_file(
+    "buoy",
+    `
+      {"time": "2027-08-01T12:00:00Z", "lat": 81, "lon": 0, "floe_spread": 0,
+       "position_error_km": 60, "wind_error": 0, "current_error": 0}
+      `,
+  )
+  write_file("winds", dead_calm)
+  write_file("currents", dead_calm)
+  write_features("coast", lands)
+  write_features("ship", areas)
+  share = "{10 * recoverable}.0% ({recoverable} of 10)"
+  expected = """
+    10 trials from lat 81, lon 0 at 2027-08-01T12:00:00Z, with seed 1.
+    At 12:00 UTC, circles about each centre hold 50% and 90% of the drifting trials.
+
+    date           lat    lon  50% km  90% km  drifting  grounded  outside  recoverable
+    2027-08-01  81.047  0.010    44.8    96.6        10         0        0{"{recoverable}".pad_start(13)}
+
+    Grounding risk by 2027-08-01: 0.0% (0 of 10)
+
+    Best recovery window: 2027-08-01 to 2027-08-01
+      In reach on at least one day: {share}
+      Best day: 2027-08-01, with {share}
+      That day, 90% of those are within {circle}.
+
+    """
+  expect run_command("{inputs} --days 1 --trials 10") == CommandResult { stdout: expected }
+}
+
+test "the ship is sent into a tongue of ice only on a day when it can go there" with scenarios {
+  sides = [
+    feature(first_day, (-10.0, -2.0, 80.0, 82.0)),
+    feature(first_day, (2.0, 10.0, 80.0, 82.0)),
+  ]
+  middle = feature(first_day, (-1.0, 1.0, 80.9, 81.1))
+  with_tool(() => {
+    expect_circle(sides + [middle], [], 6, "138.6 km of lat 81.057, lon 0.061")
+    expect_circle(sides, [], 6, "164.3 km of lat 81.201, lon -2.399")
+    next_day = middle.replace("08-01", "08-02")
+    expect_circle(sides + [next_day], [], 6, "164.3 km of lat 81.201, lon -2.399")
+  })
+}
+
+test "the ship isn't sent onto an island" with scenarios {
+  area = feature(first_day, (-10.0, 10.0, 80.0, 82.0))
+  islet = feature(`"name": "Islet"`, (-1.0, 1.0, 81.02, 81.12))
+  with_tool(() => expect_circle([area], [islet], 10, "98.9 km of lat 81.217, lon -0.451"))
+}
