@@ -1,6 +1,8 @@
+import ./areas { Areas }
 import ./coast { Land }
 import ./fixtures { august, box, ship_in }
-import ./sphere { Point }
+import ./ship { Ship, Zone }
+import ./sphere { Point, Vector }
 import ./track { Track }
 
 // Each track goes along 10°E, through these latitudes.
@@ -116,6 +118,107 @@ fn reached(fates: Fates, first: Int, last: Int) -> List<(Northings, Bool)> {
 
 fn day_of(date: Str) -> Int {
   august(3).find_where(day => date.starts_with("{day}")) else panic("it's a date")
+}
+
+type Square = open | open_another_day | ice | island
+
+// Nine squares, in three rows from the south-west. Each is 1° high and 4° wide.
+data Chart { squares: [Square; 9], is_on_date_line: Bool, is_at_pole: Bool }
+
+fn Chart.west(self) -> F64 {
+  if @is_on_date_line { 174.0 } else { -6.0 }
+}
+
+fn Chart.south(self) -> F64 {
+  if @is_at_pole { 87.0 } else { 80.0 }
+}
+
+fn Chart.areas(self, kinds: [Square]) -> List<areas.Polygon> {
+  List.filled_by(9, i => i).filter(i => kinds.has(@squares[i])).map(i => {
+    (west, south) = (@west() + 4.0 * F64(i % 3), @south() + F64(i / 3))
+    box(west, west + 4.0, south, south + 1.0)
+  })
+}
+
+fn Chart.has(self, kind: Square, place: Point) -> Bool {
+  (x, y) = ((place.lon - @west()).floor_mod(360.0) / 4.0, place.lat - @south())
+  List.filled_by(9, i => i).any(i => {
+    @squares[i] == kind and 0.0 <= x - F64(i % 3) <= 1.0 and 0.0 <= y - F64(i / 3) <= 1.0
+  })
+}
+
+fn Chart.is_open_water(self, place: Point) -> Bool {
+  @has(:open, place) and not @has(:island, place)
+}
+
+// Returns the words of the line that has the circle, for trials that are at these places on the
+// second day. The ship's areas take in the islands.
+fn Chart.circle(self, places: [Point]) -> List<Text> {
+  dates = august(2)
+  zones = [
+    Zone { from: dates[0], to: dates[0], areas: Areas(@areas([:open_another_day])) },
+    Zone { from: dates[1], to: dates[1], areas: Areas(@areas([:open, :island])) },
+  ]
+  tracks = places.map(place => Track { afloat: [Point.at(70.0, 0.0), place] })
+  coast = Coast([Land { name: "Isle", polygons: @areas([:island]) }])
+  report = write(Forecast { dates, tracks, ship: Ship { zones: copy zones } }, coast, 2)
+  line = report.lines().first_where(each => each.contains("That day")) else panic("it has a circle")
+  line.words().map(word => "{word}")
+}
+
+fn as_printed(place: Point) -> Point {
+  Point.at(number(place.lat.to_fixed(3)), number(place.lon.to_fixed(3)))
+}
+
+test "the ship is sent to water that it can reach, whatever the ice and the land" (
+  chart: Chart,
+  spots: [(u8, u8); 16],
+) {
+  afloat = spots
+    .map(((x, y)) => Point.at(chart.south() + F64(y) / 85.0, chart.west() + 4.0 * F64(x) / 85.0))
+    .filter(place => not chart.has(:island, place))
+  in_reach = afloat.filter(place => chart.is_open_water(place))
+  if in_reach.is_empty() { return }
+  words = chart.circle(afloat)
+  centre = Point.at(number(words[11]), number(words[13]))
+  expect chart.is_open_water(centre) or in_reach.any(place => place.distance(centre) < 100.0)
+
+  var total = Vector.zero()
+  for place in in_reach { total += place.up }
+  mean = as_printed(Point.toward(total) else panic("they're all in the north"))
+  nearest = in_reach.sorted_by(place => mean.distance(place))[0]
+  expect centre == if chart.is_open_water(mean) { mean } else { as_printed(nearest) }
+
+  radius = number(words[7]) * 1000.0
+  expect 10 * in_reach.count(place => place.distance(centre) <= radius + 1e-6) >= 9 * in_reach.size
+  expect 10 * in_reach.count(place => place.distance(centre) < radius - 100.0) < 9 * in_reach.size
+}
+
+test "of two trials that are as near to the mean, the ship is sent to the one launched first" {
+  chart = Chart {
+    squares: [:open, :ice, :open, :ice, :ice, :ice, :ice, :ice, :ice],
+    is_on_date_line: false,
+    is_at_pole: false,
+  }
+
+  lon = each(4.0, -4.0)
+  expect number(chart.circle([Point.at(80.5, lon), Point.at(80.5, -lon)])[13]) == lon
+}
+
+// The mean is at 0.0004°E, which is printed as 0.
+test "it's the mean as printed that has to be in the ship's areas and off the land" {
+  tracks = [-1.0, 1.0008].map(lon => Track { afloat: [Point.at(80.0, lon)] })
+  sides = [box(-2.0, -0.5, 79.0, 81.0), box(0.5, 2.0, 79.0, 81.0)]
+  (middle, lands, lon) = each(
+    (box(-0.5, 0.0002, 79.0, 81.0), 0, "0.000"),
+    (box(0.0002, 0.5, 79.0, 81.0), 0, "-1.000"),
+    (box(-0.5, 0.5, 79.0, 81.0), 1, "-1.000"),
+  )
+  dates = august(1)
+  ship = Ship { zones: [Zone { from: dates[0], to: dates[0], areas: Areas(sides + [middle]) }] }
+  coast =
+    Coast([Land { name: "Rock", polygons: List.filled(lands, box(-0.1, 0.0002, 79.0, 81.0)) }])
+  expect write(Forecast { dates, tracks, ship }, coast, 1).ends_with(", lon {lon}.\n")
 }
 
 test "with nothing afloat there's no region and no window" {
