@@ -9,7 +9,7 @@
 - **Can a grounded buoy be recovered?** It's taken that it can't, even inside the ship's area.
 - **What makes a window "most promising"?** It's taken to be the run of days, no longer than the
   ship can stay, in which the most trials are within its reach at least once. The ship may
-  have no area on a day in the middle, and the best day's circle may be centred where it can't go.
+  have no area on a day in the middle.
 - **Is a strait inside the data if the grid has no point in it?** A cell whose four currents are all
   blank and on land is still water, so a trial there can be recoverable. It could be outside instead.
 - **Should a trial be launched on land?** One whose position error puts it there is grounded, so a fix
@@ -28,7 +28,10 @@
 4. No track passes through land, however thin, and a grounded trial stays grounded. No track ends
    until it meets land or a lack of data.
 5. A trial is only recoverable where and when the ship can go, and no other window reaches more trials.
-6. A search region holds at least the share of the drifting trials that it says it does.
+   The ship is only sent where and when it can go: the place that it's sent to is within 100 m of water
+   that it can reach that day.
+6. Every circle holds at least the share that it says it does: a day's of the drifting trials, and the
+   window's of those that are recoverable on its best day.
 7. The same files and seed give the same forecast.
 
 ## Other rules
@@ -41,6 +44,8 @@
 - Without `--days`, it's an error if both grids are steady, or if one ends before the first noon.
 - A tie between windows goes to the one whose daily `recoverable` counts add up to more, and then to the
   earliest. A window never begins or ends on a day with no chance, so it may be shorter than `--window`.
+- If two recoverable trials are as near to a mean that the ship can't go to, it's sent to the one that
+  was launched first.
 - A grid is refused if a spacing on any axis is over 1.5 times those beside it, or a run of them is, as
   that means rows were dropped. So an axis may step finer and then coarser, but not coarser and then finer.
 - A grid's edge is its widest spacing of longitude, if that's over 1.5 times those beside it or over a

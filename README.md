@@ -35,6 +35,11 @@ Best recovery window: 2027-08-31 to 2027-09-02
 
 `recoverable` is the part of `drifting` that the ship can reach that day.
 
+The last circle's centre is the place to steer for. It's the mean of the best day's recoverable trials,
+if that, as printed, is off the land and in one of the ship's areas for that date. Otherwise it's the
+place of the one that's nearest to that mean. Rounding to three decimals may carry it a few tens of
+metres over a border. The daily table's centres are plain means, and may be anywhere.
+
 | Option | Default | |
 |-|-|-|
 | `--days N` | until the first grid ends | how many days to forecast |
@@ -99,6 +104,8 @@ has been compared with a real buoy's track.
   window only if no trial is ever recoverable.
 - A day's circles hold at least their share of its drifting trials, and the window's circle its
   share of those in reach. Each is the smallest about its centre that does, to 100 m.
+- The place that the ship is sent to is off the land and in one of its areas for that date, or else is
+  a recoverable trial's place that day, rounded. That rounding moves it under 80 m is only tested.
 
 The compiler also checks that a forecast can't use the clock, the environment or unseeded random
 numbers.
@@ -115,7 +122,7 @@ and the date line; that a grid's velocities are right, and don't jump there; the
 also against a separate model with inertia; the trials' scatter; that a seed repeats; reading the
 files and the options, which includes finding a grid's edges and gaps, and a polygon's inside; that a
 trial starts near the fix; that a track's ending is labelled rightly as grounded or outside; ties
-between windows; and that the printed report is true of the tracks.
+between windows; that a circle's mean is worked out rightly; and that the printed report is true of the tracks.
 
 On four cores, a year of six-hourly winds at 1° (a 500 MB file) and a coast with a million corners
 take 6 s and 1.8 GB for 1,000 trials, and 24 s for 20,000.

@@ -2,6 +2,7 @@
 import parallel
 import time { Date }
 import ./buoy { Buoy }
+import ./coast { Coast }
 import ./region { Region }
 import ./ship { Ship }
 import ./sphere { Point }
@@ -111,8 +112,8 @@ pub fn Forecast.search_region(self, day: Size) -> Region? {
   Region.around(@tracks.filter_map(track => track.afloat.get(day)))
 }
 
-// Returns the region of just the trials that the ship can reach.
-pub fn Forecast.recovery_region(self, day: Size) -> Region? {
+// Returns the region of just the trials that the ship can reach. The ship steers for its centre.
+pub fn Forecast.recovery_region(self, day: Size, coast: Coast) -> Region? {
   require day < @dates.size
 
   claim region.is_around(
@@ -124,9 +125,21 @@ pub fn Forecast.recovery_region(self, day: Size) -> Region? {
     result,
   )
 
-  Region.around(@tracks.filter_map(track => {
+  // The ship is sent to water that it can reach that day, or to a recoverable trial.
+  claim if result is some(found) {
+    (coast.shore_at(found.centre) is none and @ship.can_reach(@dates[day], found.centre))
+      or any track in @tracks {
+        @is_recoverable(track, day) and identical(found.centre, region.rounded(track.afloat[day]))
+      }
+  }
+
+  places = @tracks.filter_map(track => {
     if @is_recoverable(track, day) { track.afloat[day] } else { none }
-  }))
+  })
+
+  Region.around_allowed(places, centre => {
+    coast.shore_at(centre) is none and @ship.can_reach(@dates[day], centre)
+  })
 }
 
 spec fn drifting_place(track: Track, day: Size) -> Point? {

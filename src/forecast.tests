@@ -25,7 +25,7 @@ test "trials that ground or leave the data aren't recoverable, even where the sh
   expect (last.drifting, last.recoverable, last.grounded + last.outside) == (0, 0, 40)
   expect last.grounded >= 10 and last.outside >= 10
   expect forecast.best_window(2) == Window { first: 0, last: 1, reached: 40 }
-  expect forecast.search_region(5) is none and forecast.recovery_region(5) is none
+  expect forecast.search_region(5) is none and forecast.recovery_region(5, Coast([])) is none
 }
 
 test "a seed repeats its tracks, however many trials there are, and another seed doesn't" {
@@ -65,5 +65,6 @@ test "the search region is of the drifting trials, and the recovery region of th
 
   expect forecast.counts(1) == Counts { drifting: 2, grounded: 1, outside: 1, recoverable: 1 }
   expect forecast.search_region(1)?.centre.lon == 0.0
-  expect forecast.recovery_region(1) == Region { centre: east, radius_50: 0, radius_90: 0 }
+  expect forecast.recovery_region(1, Coast([]))
+    == Region { centre: east, radius_50: 0, radius_90: 0 }
 }

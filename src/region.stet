@@ -10,7 +10,35 @@ pub fn Region.around(places: [Point]) -> Region? {
   claim is_around(places, result)
 
   if places.is_empty() { return none }
-  centre = centre_of(places)
+  Region.about(centre_of(places), places)
+}
+
+// Like `around`, but if the mean isn't allowed, the centre is the place that's nearest to it.
+pub fn Region.around_allowed(places: [Point], is_allowed: fn(Point) -> Bool) -> Region? {
+  claim is_around(places, result)
+  claim if result is some(region) {
+    mean = centre_of(places)
+    if is_allowed(mean) {
+      identical(region.centre, mean)
+    } else {
+      any i, place in places {
+        is_first_nearest(places, i, mean) and identical(region.centre, rounded(place))
+      }
+    }
+  }
+
+  if places.is_empty() { return none }
+  mean = centre_of(places)
+  if is_allowed(mean) { return Region.about(mean, places) }
+  nearest = places.min_by(place => mean.distance(place)) else panic("there's a place")
+  Region.about(rounded(nearest), places)
+}
+
+fn Region.about(centre: Point, places: [Point]) -> Region {
+  require not places.is_empty()
+
+  claim identical(result.centre, centre) and is_around(places, result)
+
   distances = places.map(place => hectometres(centre, place))
   Region { centre, radius_50: percentile(distances, 50), radius_90: percentile(distances, 90) }
 }
@@ -28,14 +56,23 @@ spec fn is_tightest(places: [Point], centre: Point, radius: Int, percent: Int) -
     and 100 * places.count(place => hectometres(centre, place) < radius) < percent * places.size
 }
 
+spec fn is_first_nearest(places: [Point], at: Int, mean: Point) -> Bool {
+  0 <= at < places.size and every i, place in places {
+    not (mean.distance(place) < mean.distance(places[at]))
+      and not (i < at and mean.distance(place) == mean.distance(places[at]))
+  }
+}
+
 fn centre_of(places: [Point]) -> Point {
   var total = Vector.zero()
   for place in places { total += place.up }
 
   // Places that are spread evenly round the globe have no mean, and any centre is as good.
-  mean = Point.toward(total) else places[0]
-  Point.at(mean.lat.round_to(3), mean.lon.round_to(3))
+  rounded(Point.toward(total) else places[0])
 }
+
+// Returns the place as it's printed, which is less than 80 m away.
+pub fn rounded(place: Point) -> Point { Point.at(place.lat.round_to(3), place.lon.round_to(3)) }
 
 fn hectometres(from: Point, to: Point) -> Int {
   (from.distance(to) / 100.0).ceil().to_int() else panic("a distance is finite")

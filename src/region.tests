@@ -20,6 +20,10 @@ test "the circles leave out the farthest half and the farthest tenth" {
   expect Region.around([]) is none
 }
 
+test "rounding moves a place by less than 80 m" (lat: Latitude, lon: Longitude) {
+  expect rounded(Point.at(lat, lon)).distance(Point.at(lat, lon)) < 80.0
+}
+
 test "a circle holds its share of any places, measured in metres" (
   given: List<(Latitude, Longitude)>,
 ) {

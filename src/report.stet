@@ -7,7 +7,7 @@ import ./region { Region }
 pub fn write(forecast: Forecast, coast: Coast, stay: Int) -> Text {
   require forecast.dates.size >= 1, forecast.tracks.size >= 1, stay >= 1
 
-  [daily_table(forecast), risks(forecast, coast), recovery(forecast, stay)].join("\n")
+  [daily_table(forecast), risks(forecast, coast), recovery(forecast, coast, stay)].join("\n")
 }
 
 fn daily_table(forecast: Forecast) -> Text {
@@ -61,14 +61,14 @@ fn risks(forecast: Forecast, coast: Coast) -> Text {
   text
 }
 
-fn recovery(forecast: Forecast, stay: Int) -> Text {
+fn recovery(forecast: Forecast, coast: Coast, stay: Int) -> Text {
   window = forecast.best_window(stay)
     else return "No recovery window: no drifting trial comes within the ship's reach.\n"
   trials = forecast.tracks.size
   days = List.filled_by(window.last - window.first + 1, i => window.first + i)
   day = days.max_by(each_day => (forecast.counts(each_day).recoverable, -each_day))
     else panic("a window has a day")
-  region = forecast.recovery_region(day) else panic("a window has a recoverable trial")
+  region = forecast.recovery_region(day, coast) else panic("a window has a recoverable trial")
   centre = "lat {region.centre.lat.to_fixed(3)}, lon {region.centre.lon.to_fixed(3)}"
   var text = """
     Best recovery window: {forecast.dates[window.first]} to {forecast.dates[window.last]}
