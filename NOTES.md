@@ -10,8 +10,9 @@
 - **What makes a window "most promising"?** It's taken to be the run of days, no longer than the
   ship can stay, in which the most trials are within its reach at least once. The ship may
   have no area on a day in the middle.
-- **Is a strait inside the data if the grid has no point in it?** A cell whose four currents are all
-  blank and on land is still water, so a trial there can be recoverable. It could be outside instead.
+- **Does a pole's velocity count as a corner with a number?** It's only the mean of the nearest row, so
+  it's taken not to. A cell between that row and the pole has no data if the row is blank at both of
+  its corners, even on land, and whatever the rest of the row holds.
 - **Should a trial be launched on land?** One whose position error puts it there is grounded, so a fix
   200 m from shore has a risk of about 44% at once. Its start could be drawn again instead.
 - **How coarse may a grid be?** There's no limit. Six-hourly times that end with two or more ten-day
@@ -33,6 +34,7 @@
 6. Every circle holds at least the share that it says it does: a day's of the drifting trials, and the
    window's of those that are recoverable on its best day.
 7. The same files and seed give the same forecast.
+8. No trial drifts in a cell for which the file gives no current at all.
 
 ## Other rules
 - The first day is that of the first noon UTC that isn't before the fix. A trial is only looked for at
@@ -51,8 +53,11 @@
 - A grid's edge is its widest spacing of longitude, if that's over 1.5 times those beside it or over a
   degree wider. Otherwise the grid circles the globe. Just two opposite longitudes are refused.
 - A grid that circles the globe covers a pole if its last row is less than one spacing from it. The
-  velocity there is that row's mean, or blank if any of the row is.
-- A grid point may be repeated, as at -180 and 180, only with the same velocity.
+  velocity there is that row's mean, or blank if any of the row is, other than a current on land.
+- A grid point may be repeated, as at -180 and 180, only with the same velocity. On land, a current
+  that's blank in one row and 0 in the other has a number.
+- A side or a corner of a cell with four blank currents has data only if it's shared with a cell that
+  has data at that moment. A pole is a corner of every cell beside it.
 - A wind's part over 150 m/s or a current's over 10 m/s is refused, as a fill value or a wrong unit. So
   are far-fetched numbers and unknown names in the buoy's file.
 - A polygon's edges are straight in longitude and latitude, and go the shorter way round, except that

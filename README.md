@@ -69,7 +69,12 @@ deviation in each direction:
 Speeds are in m/s, *toward* the east and the north. A file with no `time` column is steady. There has
 to be a row for every time, latitude and longitude, in any order. Where there's no data, leave the
 speeds empty or write NaN. A trial is outside the data once it's beyond either grid's edges or times,
-or in a cell with a blank corner, but a blank current on land counts as still water.
+or in a cell with a blank corner, however briefly.
+
+A blank current on land counts as still water, so long as some corner of the cell has a number, even 0.
+A cell whose four corners are all blank, at either of the two times being blended, has no data even if
+they're on land. So a trial in a strait that runs between two columns of the grid is outside. A side
+that such a cell shares with one that has data still has data, and a trial that meets land there grounds.
 
 **The coast** is a GeoJSON FeatureCollection of land, as Polygons or MultiPolygons, each with an
 optional `name`. **The ship's areas** are the same, with the properties `from` and `to`, which are
@@ -90,6 +95,8 @@ has been compared with a real buoy's track.
   and that date. From the day that it's grounded or outside the data, it never is.
 - A trial is drifting only at a noon and a place that's off the land, and for which both grids give
   a velocity. The program looks both up at each noon. A trial that starts on land is grounded.
+- A grid gives no velocity inside a cell unless one of its corners has a number, at both of the times
+  being blended. Which corners had a number in the file, and the rule for a cell's sides, are only tested.
 - Each track in the forecast is a chain of steps of at most an hour, from the time of the fix. Each
   starts where and when the last one ended, and each day's place is where they had got to by noon.
 - No step jumps, at the pole, the date line or anywhere else: its ends are no farther apart than its

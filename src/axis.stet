@@ -10,6 +10,12 @@ pub type Axis { pub readonly ticks: List<Int> }
 // value that's on a tick has that tick for both, so that it needs no data from the next one.
 pub data Between { below: Int, above: Int, fraction: F64 }
 
+// In half steps, 2i is on the tick at i, and 2i + 1 is anywhere between that and the next.
+pub fn Between.half_step(self) -> Int { @below + @above }
+
+// Returns the places of the ticks on each side of a half step, or twice the one that it's on.
+pub fn ends_of(half_step: Int) -> [Int; 2] { [half_step / 2, (half_step + 1) / 2] }
+
 // The numbers from `low` to `high`, including both.
 pub data Interval { low: Int, high: Int }
 
@@ -112,6 +118,21 @@ pub fn Axis.span(self, values: Interval) -> Interval {
   var high = low
   while @ticks[high] < values.high { high += 1 }
   Interval { low, high }
+}
+
+// Returns the half steps that the values are on.
+pub fn Axis.half_steps(self, values: Interval) -> Interval {
+  require @holds(values)
+
+  claim every value: Int {
+    if values.has(value) and @locate(value) is some(at) { result.has(at.half_step()) }
+  }
+
+  Interval { low, high } = @span(values)
+  Interval {
+    low: 2 * low + if @ticks[low] < values.low { 1 } else { 0 },
+    high: 2 * high - if @ticks[high] > values.high { 1 } else { 0 },
+  }
 }
 
 // Adds a tick beyond either end, if it's nearer to that end than the end's own neighbour is.

@@ -32,11 +32,13 @@ pub fn Coast.shore_at(self, place: Point) -> Int? { @land.polygon_at(place) }
 pub fn Coast.shore_in(self, bounds: Bounds) -> Int? { @land.border_in(bounds) }
 
 // Ocean models leave land blank. Left so, the sea along every coast would be outside the data, and
-// trials would end there when they should have gone on to ground.
+// trials would end there when they should have gone on to ground. The still water is marked as
+// assumed, so that it can't make data of a cell that has no other.
 pub fn Coast.still_currents_on_land(self, edit currents: [Sample]) {
   for edit sample in currents {
     if sample.velocity is none and @shore_at(Point.at(sample.lat, sample.lon)) is not none {
       sample.velocity = (0.0, 0.0)
+      sample.is_assumed = true
     }
   }
 }

@@ -3,7 +3,7 @@
 // Velocities are kept and blended as 3D vectors. Blending their east and north parts would go wrong
 // near a pole, where those directions differ greatly from one grid point to the next.
 import time
-import ./axis { Axis, Between, Interval }
+import ./axis { Axis, Between, Interval, ends_of }
 import ./leg { Bounds }
 import ./problem { Problem }
 import ./sphere { Latitude, Longitude, Point, Vector }
@@ -13,22 +13,48 @@ const full_circle = 360 * ticks_per_degree
 const pole = 90 * ticks_per_degree
 
 // One grid point at one time. A steady field's samples have no time. `velocity` is toward the east
-// and the north in m/s, or none where the grid is blank.
-pub data Sample { time: Moment?, lat: Latitude, lon: Longitude, velocity: (F64, F64)? }
+// and the north in m/s, or none where the grid is blank. `is_assumed` marks a velocity that stands
+// in for a blank.
+pub data Sample {
+  time: Moment?,
+  lat: Latitude,
+  lon: Longitude,
+  velocity: (F64, F64)?,
+  is_assumed: Bool = false,
+}
+
+// An assumed velocity is blended like any other, but only in a cell that has a given one too.
+type Node = given(Vector) | assumed(Vector) | blank
+
+fn Node.new(velocity: Vector?, is_given: Bool) -> Node {
+  vector = velocity else return :blank
+  if is_given { :given(vector) } else { :assumed(vector) }
+}
+
+fn Node.velocity(self) -> Vector? {
+  match self {
+    :given(vector) | :assumed(vector) => vector
+    :blank => none
+  }
+}
+
+// A time and a place, in half steps along each axis. With an odd row and column it's a cell, and
+// otherwise it's a side or a corner of one.
+data Site { frame: Int, row: Int, column: Int }
 
 // `times` are in milliseconds, and none if the field is steady. `nodes` is ordered by time, then
 // latitude, then longitude. A grid that circles the globe has one more tick in `lons` than it has
 // `columns`, and that tick stands for the first column. `has_blanks` saves searching a full grid
-// for them at every step.
+// for blank or assumed nodes at every step.
 pub type Field {
   times: Axis?,
   lats: Axis,
   lons: Axis,
   columns: Int,
-  nodes: List<Vector?>,
+  nodes: List<Node>,
   has_blanks: Bool = true,
 }
-  claim @has_blanks or every node in @nodes { node is not none }
+  claim @has_blanks or every node in @nodes { node is :given(_) }
 
 fn to_ticks(degrees: F64) -> Int {
   (degrees * F64(ticks_per_degree)).round().to_int() else panic("an angle is finite")
@@ -49,7 +75,7 @@ fn gap_problem(axis_name: Str, from: Str, to: Str) -> Problem {
 // The samples may come in any order, but there has to be one for each time, latitude and longitude.
 pub fn Field.new(samples: [Sample]) -> Field {
   var field = Field.blank(samples)
-  var is_given = List.filled(field.nodes.size, false)
+  var has_row = List.filled(field.nodes.size, false)
   for sample in samples {
     place = Point.at(sample.lat, sample.lon)
     (frame, row, column) = field.locate(place, sample.time else Moment.epoch())
@@ -58,17 +84,17 @@ pub fn Field.new(samples: [Sample]) -> Field {
     velocity = sample.velocity.map(((east, north)) => place.east() * east + place.north() * north)
 
     // Many grids repeat a meridian, as -180 and 180.
-    if is_given[at] and not is_same_velocity(field.nodes[at], velocity) {
+    if has_row[at] and not is_same_velocity(field.nodes[at].velocity(), velocity) {
       fail Problem { message: "two rows disagree about lat {sample.lat}, lon {sample.lon}" }
     }
 
-    field.nodes[at] = velocity
-    is_given[at] = true
+    field.nodes[at] = Node(velocity, not sample.is_assumed or field.nodes[at] is :given(_))
+    has_row[at] = true
   }
 
-  if is_given.has(false) { fail incomplete() }
+  if has_row.has(false) { fail incomplete() }
   field.close_poles()
-  field.has_blanks = field.nodes.any(node => node is none)
+  field.has_blanks = field.nodes.any(node => node is not :given(_))
   field
 }
 
@@ -122,33 +148,39 @@ fn Field.blank(samples: [Sample]) -> Field {
     lats: lat_axis,
     lons: lon_axis,
     columns: lons.size,
-    nodes: List<Vector?>.filled(frames * lats.size * lons.size, none),
+    nodes: List<Node>.filled(frames * lats.size * lons.size, :blank),
   }
 }
 
 // If the grid circles the globe and reaches to less than one row from a pole, this gives that pole
-// one velocity: the mean of the nearest row. The field is then continuous across the pole.
+// one velocity: the mean of the nearest row. The field is then continuous across the pole. The
+// mean doesn't count as given in a column where that row wasn't.
 fn Field.close_poles(edit self) {
   if @lons.ticks.size == @columns { return }
 
   given = copy @lats.ticks
   @lats.extend_if_near(pole)
   @lats.extend_if_near(-pole)
-  var nodes = List<Vector?>()
+  var nodes = List<Node>()
   for frame in @nodes.chunks(given.size * @columns) {
     for lat in @lats.ticks {
       nearest = min(given.partition_point(tick => tick < lat), given.size - 1)
       row = frame[nearest * @columns..(nearest + 1) * @columns]
-      if lat.abs() == pole { nodes.grow_by(@columns, mean(row)) } else { nodes.extend(row) }
+      if lat.abs() == pole {
+        velocity = mean(row)
+        for node in row { nodes.push(Node(velocity, node is :given(_))) }
+      } else {
+        nodes.extend(row)
+      }
     }
   }
 
   @nodes = nodes
 }
 
-fn mean(row: [Vector?]) -> Vector? {
+fn mean(row: [Node]) -> Vector? {
   var total = Vector.zero()
-  for node in row { total += try node }
+  for node in row { total += try node.velocity() }
   total / F64(row.size)
 }
 
@@ -156,7 +188,7 @@ fn Field.index(self, frame: Int, row: Int, column: Int) -> Int {
   (frame * @lats.ticks.size + row) * @columns + if column == @columns { 0 } else { column }
 }
 
-fn Field.node(self, frame: Int, row: Int, column: Int) -> Vector? {
+fn Field.node(self, frame: Int, row: Int, column: Int) -> Node {
   @nodes[@index(frame, row, column)]
 }
 
@@ -176,11 +208,29 @@ fn Field.unrolled(self, lon: F64) -> Int {
 }
 
 // Returns the horizontal velocity, or none outside the data: beyond the grid's edges or its times,
-// or in a cell that has a blank corner. Nothing is ever extrapolated.
+// in a cell that has a blank corner, or in one that has no given corner. Nothing is ever
+// extrapolated.
 pub fn Field.velocity(self, place: Point, moment: Moment) -> Vector? {
+  // Inside a cell, there's a velocity only if one was given for a corner, at both of the times.
+  claim if result is not none and @locate(place, moment) is some((frame, row, column)) {
+    row.below == row.above
+      or column.below == column.above
+      or (@has_given_corner(frame.below, row, column)
+        and @has_given_corner(frame.above, row, column))
+  }
+
   (frame, row, column) = try @locate(place, moment)
-  blended = blend(frame, f => blend(row, r => blend(column, c => @node(f, r, c))))
+  site = Site { frame: frame.half_step(), row: row.half_step(), column: column.half_step() }
+  if @has_blanks and @is_in_empty_cell(site) { return none }
+  blended = blend(frame, f => blend(row, r => blend(column, c => @node(f, r, c).velocity())))
   place.horizontal(try blended)
+}
+
+spec fn Field.has_given_corner(self, frame: Int, row: Between, column: Between) -> Bool {
+  @node(frame, row.below, column.below) is :given(_)
+    or @node(frame, row.below, column.above) is :given(_)
+    or @node(frame, row.above, column.below) is :given(_)
+    or @node(frame, row.above, column.above) is :given(_)
 }
 
 fn blend(between: Between, value_at: fn(Int) -> Vector?) -> Vector? {
@@ -232,9 +282,9 @@ fn Field.is_filled(self, times: Interval, lats: Interval, lons: Interval) -> Boo
 
   if not @has_blanks { return true }
 
-  frames = @times?.span(times) else Interval { low: 0, high: 0 }
-  (rows, columns) = (@lats.span(lats), @lons.span(lons))
-  if @has_blank_in(frames, rows, columns) { return false }
+  frames = @times?.half_steps(times) else Interval { low: 0, high: 0 }
+  (rows, columns) = (@lats.half_steps(lats), @lons.half_steps(lons))
+  if @lacks_data_in(frames, rows, columns) { return false }
 
   prove every place: Point, moment: Moment {
     if @velocity(place, moment) returns none {
@@ -249,7 +299,13 @@ fn Field.is_filled(self, times: Interval, lats: Interval, lons: Interval) -> Boo
         and lons.has(@unrolled(place.lon)) {
       prove @locate(place, moment) is not none
       if @locate(place, moment) is some((frame, row, column)) {
-        prove frames.has(frame.below) and frames.has(frame.above)
+        (f, r, c) = (frame.half_step(), row.half_step(), column.half_step())
+        prove frames.has(f) and rows.has(r) and columns.has(c)
+        prove @has_data_at(f, r, c)
+        prove not @is_in_empty_cell(Site { frame: f, row: r, column: c })
+        prove ends_of(f) == [frame.below, frame.above]
+        prove ends_of(r) == [row.below, row.above]
+        prove ends_of(c) == [column.below, column.above]
       }
     }
   }
@@ -257,32 +313,80 @@ fn Field.is_filled(self, times: Interval, lats: Interval, lons: Interval) -> Boo
   true
 }
 
-fn Field.has_blank_in(self, frames: Interval, rows: Interval, columns: Interval) -> Bool {
+// The times and places are in half steps.
+fn Field.lacks_data_in(self, frames: Interval, rows: Interval, columns: Interval) -> Bool {
   claim result or every f: Int, r: Int, c: Int {
-    if frames.has(f) and rows.has(r) and columns.has(c) { @node(f, r, c) is not none }
+    if frames.has(f) and rows.has(r) and columns.has(c) { @has_data_at(f, r, c) }
   }
 
   for frame in frames.low..frames.high + 1 {
     invariant every f: Int, r: Int, c: Int {
-      if frames.low <= f < frame and rows.has(r) and columns.has(c) { @node(f, r, c) is not none }
+      if frames.low <= f < frame and rows.has(r) and columns.has(c) { @has_data_at(f, r, c) }
     }
 
     for row in rows.low..rows.high + 1 {
       invariant every r: Int, c: Int {
-        if rows.low <= r < row and columns.has(c) { @node(frame, r, c) is not none }
+        if rows.low <= r < row and columns.has(c) { @has_data_at(frame, r, c) }
       }
 
       for column in columns.low..columns.high + 1 {
         invariant every c: Int {
-          if columns.low <= c < column { @node(frame, row, c) is not none }
+          if columns.low <= c < column { @has_data_at(frame, row, c) }
         }
 
-        if @node(frame, row, column) is none { return true }
+        site = Site { frame, row, column }
+        if @has_blank(site) or @is_in_empty_cell(site) { return true }
       }
     }
   }
 
   false
+}
+
+spec fn Field.has_data_at(self, frame: Int, row: Int, column: Int) -> Bool {
+  not @is_in_empty_cell(Site { frame, row, column }) and every f in ends_of(frame) {
+    every r in ends_of(row) {
+      every c in ends_of(column) { @node(f, r, c) is not :blank }
+    }
+  }
+}
+
+fn Field.has_blank(self, site: Site) -> Bool {
+  (rows, columns) = (ends_of(site.row), ends_of(site.column))
+  ends_of(site.frame).any(f => rows.any(r => columns.any(c => @node(f, r, c) is :blank)))
+}
+
+// Whether none of the site's corners was given a velocity, at one or the other of its times.
+fn Field.is_empty(self, site: Site) -> Bool {
+  (rows, columns) = (ends_of(site.row), ends_of(site.column))
+  not ends_of(site.frame).all(f => rows.any(r => columns.any(c => @node(f, r, c) is :given(_))))
+}
+
+// An empty cell's sides and corners are in it, unless they're shared with a cell that has data.
+fn Field.is_in_empty_cell(self, site: Site) -> Bool {
+  if not @is_empty(site) { return false }
+  if site.row % 2 == 1 and site.column % 2 == 1 { return true }
+  cells = @cells_around(site)
+  cells.any(cell => @is_empty(cell)) and cells.all(cell => @is_empty(cell) or @has_blank(cell))
+}
+
+// Returns the cells that share a side or a corner. A pole is a corner of every cell beside it.
+fn Field.cells_around(self, site: Site) -> List<Site> {
+  (last_row, last_column) = (2 * (@lats.ticks.size - 1), 2 * (@lons.ticks.size - 1))
+  is_pole = site.row % 2 == 0 and @lats.ticks[site.row / 2].abs() == pole
+  (west, east) = if is_pole { (0, last_column) } else { (site.column - 1, site.column + 1) }
+  var cells = List<Site>()
+  for row in max(site.row - 1, 0)..=min(site.row + 1, last_row) {
+    for unwrapped in west..=east {
+      // Only a grid that circles the globe has a cell between its last column and its first.
+      column = unwrapped.floor_mod(2 * @columns)
+      if row % 2 == 1 and column % 2 == 1 and column < last_column {
+        cells.push(Site { frame: site.frame, row, column })
+      }
+    }
+  }
+
+  cells
 }
 
 // Returns the time of the last data, or none if the field is steady.

@@ -92,6 +92,30 @@ test "a blank point takes the four cells around it out of the data" {
   expect field.has_data(each(78.0, 82.0), 0.0) and field.has_data(80.0, each(-10.0, 10.0))
 }
 
+// Returns still water that circles the North Pole, and is only assumed where `is_blank` says.
+fn still_cap(lats: [F64], is_blank: fn(Sample) -> Bool) -> Field {
+  Field(eastward(lats, spaced(0.0, 30.0, 12), speed: 0.0)
+    .map(sample => Sample { ..sample, is_assumed: is_blank(sample) }))
+}
+
+test "the pole's mean gives no data to a cell that has none of its own" {
+  lats = spaced(each(88.0, 87.5), 1.0, 3)
+  expect not still_cap(lats, sample => sample.lat > 88.2).has_data(each(89.7, 90.0), 45.0)
+
+  // The pole itself is a corner of the cells that have data, whatever its longitude.
+  field = still_cap(lats, sample => sample.lon <= 60.0)
+  expect not field.has_data(89.7, each(15.0, 30.0, 45.0))
+  expect field.has_data(89.7, each(0.0, 60.0, 75.0)) and field.has_data(90.0, 45.0)
+}
+
+test "a repeated point has a number if either of its rows does" {
+  blanks = eastward([70.0, 71.0], [179.0, 180.0], speed: 0.0)
+    .map(sample => Sample { ..sample, is_assumed: true })
+  zero = eastward([70.0], [-180.0], speed: 0.0)
+  expect not Field(blanks + blanks).has_data(70.5, 179.5)
+  expect Field(each(blanks + zero, zero + blanks)).has_data(70.5, 179.5)
+}
+
 type Third = Int where 0 <= it <= 2
 type Twelfth = Int where 0 <= it <= 11
 type Half = Int where -1 <= it <= 5

@@ -276,6 +276,40 @@ test "a track that cuts the corner of a blank cell is outside, and one that just
   expect world.track_of(exact_buoy_at(84.86, 0.554), 2).state(1) is :drifting(_)
 }
 
+// The wind blows toward `heading`, over still water. The cell from 84.9°N to 85.1°N and from 1°W to
+// 1°E has a rock at each corner, where the currents are blank.
+fn among_rocks(heading: (F64, F64)) -> World {
+  rocks = [-1.0, 1.0].flat_map(lon => {
+    [84.9, 85.1].map(lat => box(lon - 1e-5, lon + 1e-5, lat - 1e-6, lat + 1e-6))
+  })
+
+  coast = Coast(lands_of(rocks))
+  var currents = samples([84.7, 84.9, 85.1, 85.3], spaced(-5.0, 2.0, 6), none, place => {
+    if coast.shore_at(place) is none { Vector.zero() } else { none }
+  })
+
+  coast.still_currents_on_land(edit currents)
+  winds = arctic(place => place.east() * heading.0 + place.north() * heading.1)
+  World { winds, currents: Field(currents), coast }
+}
+
+fn thin_buoy_at(lat: F64, lon: F64) -> Buoy {
+  Buoy { ..exact_buoy_at(lat, lon), ice_thickness_m: 0.0 }
+}
+
+// A step is 1 km long. The first track is in the cell for 40 m, and the second misses it by 20 m.
+test "a track that cuts the corner of a cell with no currents is outside" {
+  world = among_rocks((10.0, 10.0))
+  expect world.track_of(thin_buoy_at(84.89, 0.8845), 2).state(1) == :outside
+  expect world.track_of(thin_buoy_at(84.89, 0.8905), 2).state(1) is :drifting(_)
+}
+
+test "a track can run along the side of a cell with no currents" {
+  world = among_rocks((0.0, 10.0))
+  expect world.track_of(thin_buoy_at(84.91, 1.0), 2).state(1) is :drifting(_)
+  expect world.track_of(thin_buoy_at(84.91, 0.9999), 2).state(0) == :outside
+}
+
 test "a track is outside if the data is blank for a few minutes of a step" {
   buoy = exact_buoy_at(80.0, 0.0)
   blank = each(3, 9)
