@@ -1,24 +1,9 @@
 # Notes
 
 ## Open questions
-- **Does "never count as recoverable" reach back in time?** A trial stops counting at the moment that
-  it leaves the data, and for good. It still counts on the days before, since a ship could have met
-  it then, and a forecast for this week shouldn't depend on where the grids end next month. The
-  report says how many of the window's trials leave later, so the stricter figure is there too. It
-  can be far lower, and might favour another window.
-- **Can a grounded buoy be recovered?** It's taken that it can't, even inside the ship's area.
-- **What makes a window "most promising"?** It's taken to be the run of days, no longer than the
-  ship can stay, in which the most trials are within its reach at least once. The ship may
-  have no area on a day in the middle.
 - **Does a pole's velocity count as a corner with a number?** It's only the mean of the nearest row, so
   it's taken not to. A cell between that row and the pole has no data if the row is blank at both of
   its corners, even on land, and whatever the rest of the row holds.
-- **Should a trial be launched on land?** One whose position error puts it there is grounded, so a fix
-  200 m from shore has a risk of about 44% at once. Its start could be drawn again instead.
-- **How coarse may a grid be?** There's no limit. Six-hourly times that end with two or more ten-day
-  steps are taken as a change of spacing, and blended across.
-- **Which way does an edge from 100°W to 100°E go?** It's taken to go the shorter way, over the date
-  line. GeoJSON's standard would send it through 0°, as it would one from 170 to -170.
 
 ## Rules that must always hold
 1. Every trial is drifting, grounded or outside the data, and each day those counts total the
@@ -37,17 +22,24 @@
 8. No trial drifts in a cell for which the file gives no current at all.
 
 ## Other rules
+- A trial counts as recoverable on the days before it leaves the data, and never afterward. The report
+  says how many of the window's trials leave later.
+- A grounded buoy isn't recoverable, even inside the ship's area.
+- The best window is the run of days, no longer than the ship can stay, that has the most trials in reach
+  at least once. It may include a day with none.
 - The first day is that of the first noon UTC that isn't before the fix. A trial is only looked for at
   noon, so one that crosses the ship's area between two noons isn't counted.
 - A step lasts at most an hour, and follows a great circle. It ends at the first land or lack of data
   that's anywhere along it, to within a millisecond's drift. Touching a coast counts as grounding.
-- A trial that starts on land is grounded, and one that starts off the grids is outside. Neither is an
-  error. With `--days`, trials that outlast the grids are outside.
+- A trial that starts on land is grounded, even if only its position error put it there, and one that
+  starts off the grids is outside. Neither is an error. With `--days`, trials that outlast the grids
+  are outside.
 - Without `--days`, it's an error if both grids are steady, or if one ends before the first noon.
 - A tie between windows goes to the one whose daily `recoverable` counts add up to more, and then to the
   earliest. A window never begins or ends on a day with no chance, so it may be shorter than `--window`.
 - If two recoverable trials are as near to a mean that the ship can't go to, it's sent to the one that
   was launched first.
+- A grid may be as coarse as the team likes, and is blended across every spacing that isn't refused.
 - A grid is refused if a spacing on any axis is over 1.5 times those beside it, or a run of them is, as
   that means rows were dropped. So an axis may step finer and then coarser, but not coarser and then finer.
 - A grid's edge is its widest spacing of longitude, if that's over 1.5 times those beside it or over a

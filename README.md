@@ -33,7 +33,10 @@ Best recovery window: 2027-08-31 to 2027-09-02
   That day, 90% of those are within 119.1 km of lat 83.884, lon -7.083.
 ```
 
-`recoverable` is the part of `drifting` that the ship can reach that day.
+`recoverable` is the part of `drifting` that the ship can reach that day. A grounded buoy isn't
+recoverable. A trial counts on the days before it leaves the data, and never afterward, and the report
+says how many of the window's trials leave later. The best window has the most trials in reach at least
+once, so it may include a day with none.
 
 The last circle's centre is the place to steer for. It's the mean of the best day's recoverable trials,
 if that, as printed, is off the land and in one of the ship's areas for that date. Otherwise it's the
@@ -65,11 +68,18 @@ deviation in each direction:
 | `wind_error` | 2 | error in the winds in m/s, which lasts about 2 days |
 | `current_error` | 0.02 | error in the currents in m/s, which lasts about 10 days |
 
+A trial whose position error puts it on land is grounded from the start. So with a good fix near shore,
+lower `position_error_km`.
+
 **Winds** at 10 m and **currents** under the ice are CSV with the columns `time,lat,lon,east,north`.
 Speeds are in m/s, *toward* the east and the north. A file with no `time` column is steady. There has
 to be a row for every time, latitude and longitude, in any order. Where there's no data, leave the
 speeds empty or write NaN. A trial is outside the data once it's beyond either grid's edges or times,
 or in a cell with a blank corner, however briefly.
+
+A grid may be as coarse as you like. A spacing that's over 1.5 times those beside it is refused, as rows
+that were dropped. Every other is blended across, however wide, such as ten-day steps at the end of a
+six-hourly file.
 
 A blank current on land counts as still water, so long as some corner of the cell has a number, even 0.
 A cell whose four corners are all blank, at either of the two times being blended, has no data even if
@@ -79,7 +89,8 @@ that such a cell shares with one that has data still has data, and a trial that 
 **The coast** is a GeoJSON FeatureCollection of land, as Polygons or MultiPolygons, each with an
 optional `name`. **The ship's areas** are the same, with the properties `from` and `to`, which are
 dates and are both included. A polygon may cross the date line or circle the pole. Each edge goes the
-shorter way round, so give a side that's over 180° long a corner in its middle.
+shorter way round, so one from -100 to 100 crosses the date line. Give a side that's over 180° long a
+corner in its middle.
 
 ## What it leaves out
 The ice is in free drift: it doesn't jam against other ice, melt or feel tides, so near a coast or in
