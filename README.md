@@ -77,9 +77,9 @@ to be a row for every time, latitude and longitude, in any order. Where there's 
 speeds empty or write NaN. A trial is outside the data once it's beyond either grid's edges or times,
 or in a cell with a blank corner, however briefly.
 
-A grid may be as coarse as you like. A spacing that's over 1.5 times those beside it is refused, as rows
-that were dropped. Every other is blended across, however wide, such as ten-day steps at the end of a
-six-hourly file.
+A grid may be as coarse as you like. A spacing, or a run of them, that's over 1.5 times those beside it is
+refused, as rows that were dropped. Every other is blended across, however wide, such as two ten-day
+steps at the end of a six-hourly file.
 
 A blank current on land counts as still water, so long as some corner of the cell has a number, even 0.
 A cell whose four corners are all blank, at either of the two times being blended, has no data even if
