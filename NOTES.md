@@ -1,9 +1,8 @@
 # Notes
 
 ## Open questions
-- **Does a pole's velocity count as a corner with a number?** It's only the mean of the nearest row, so
-  it's taken not to. A cell between that row and the pole has no data if the row is blank at both of
-  its corners, even on land, and whatever the rest of the row holds.
+- **Should one file be able to hold just the same season of several years?** Archives offer that, but
+  its times skip, so it's refused like any grid with rows dropped. Each season needs its own file.
 
 ## Rules that must always hold
 1. Every trial is drifting, grounded or outside the data, and each day those counts total the
@@ -20,6 +19,10 @@
    window's of those that are recoverable on its best day.
 7. The same files and seed give the same forecast.
 8. No trial drifts in a cell for which the file gives no current at all.
+9. Past winds never change a track up to the end of `--winds`, and never bring back a trial that's
+   grounded or outside.
+10. With past winds, every trial has exactly one year, and the years' rows add up to the report's trials,
+    grounded, outside and window counts.
 
 ## Other rules
 - A trial counts as recoverable on the days before it leaves the data, and never afterward. The report
@@ -31,6 +34,15 @@
   noon, so one that crosses the ship's area between two noons isn't counted.
 - A step lasts at most an hour, and follows a great circle. It ends at the first land or lack of data
   that's anywhere along it, to within a millisecond's drift. Touching a coast counts as grounding.
+- A step that has the handover inside it is taken in two parts, with the same errors in both. The first
+  keeps the velocity that the step would have had without past winds.
+- A trial that its past year has no data for is still drifting at the handover, and outside just after.
+- `--winds` may end at the very time of the fix, or after the last noon. In that case no trial uses its
+  past year, but the years are still found, dealt and listed.
+- A year that's left out of one file, as too short, doesn't clash with the same year in another.
+- A past year needn't be before the fix's.
+- A grid's time with no zone has to be in one of the archives' two forms exactly, so `2015-08-01T06:00:00`
+  is refused. The buoy's time always needs its zone.
 - A trial that starts on land is grounded, even if only its position error put it there, and one that
   starts off the grids is outside. Neither is an error. With `--days`, trials that outlast the grids
   are outside.
@@ -46,6 +58,8 @@
   degree wider. Otherwise the grid circles the globe. Just two opposite longitudes are refused.
 - A grid that circles the globe covers a pole if its last row is less than one spacing from it. The
   velocity there is that row's mean, or blank if any of the row is, other than a current on land.
+  It isn't a corner with a number, so a cell between that row and the pole has no data if the row is
+  blank at both of its corners, even on land.
 - A grid point may be repeated, as at -180 and 180, only with the same velocity. On land, a current
   that's blank in one row and 0 in the other has a number.
 - A side or a corner of a cell with four blank currents has data only if it's shared with a cell that
