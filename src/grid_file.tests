@@ -34,3 +34,45 @@ test "a bad row is named" {
   expect refusal("time,lat,lon,east,north\nnoon,80,0,0,0\n")
     == "time: must be a date and time, such as 2026-01-02T03:04:05Z, on line 2"
 }
+
+const one_sample = Sample {
+  time: moment("2015-08-01T06:00:00Z"),
+  lat: 80.0,
+  lon: 5.0,
+  velocity: (1.0, 2.0),
+}
+
+test "each column may have the archives' name" {
+  (medium, east, north) = each((Medium.wind, "u10", "v10"), (Medium.current, "uo", "vo"))
+  place = "{each("lat", "latitude")},{each("lon", "longitude")}"
+  header = "{each("time", "valid_time")},{place},{each("east", east)},{each("north", north)}"
+  expect parse("{header.replace(",", each(",", " , "))}\n2015-08-01T06:00:00Z,80,5,1,2\n", medium)
+    == [one_sample]
+}
+
+test "where a column has both names, the archives' is ignored" {
+  usual = ("time,lat,lon,east,north".replace(",", each(",", ", ")), "2015-08-01T06:00:00Z,80,5,1,2")
+  other = ("valid_time,latitude,longitude,u10,v10", "never,99,6,-9999,")
+  (left, right) = each((usual, other), (other, usual))
+  expect parse("{left.0},{right.0}\n{left.1},{right.1}\n", :wind) == [one_sample]
+}
+
+test "the archives' winds aren't taken for currents, nor their currents for winds" {
+  expect refusal("lat,lon,u10,v10\n80,0,0,0\n", :current).starts_with("east: there's no column")
+  expect refusal("lat,lon,uo,vo\n80,0,0,0\n", :wind).starts_with("east: there's no column")
+}
+
+test "a time with no zone is in UTC, and a date is its midnight" {
+  (written, meant) = each(
+    ("2015-08-01 06:20:30", "2015-08-01T06:20:30Z"),
+    (" 2015-08-01 ", "2015-08-01T00:00:00Z"),
+    ("2015-08-01 06:00:00+02:00", "2015-08-01T04:00:00Z"),
+  )
+  expect parse("time,lat,lon,east,north\n{written},80,0,0,0\n", :wind)[0].time == moment(meant)
+}
+
+test "no other time without a zone is read" {
+  written = each("2015-08-01T06:00:00", "2015-08-01 06:00", "2015-02-29", "2015-08-01 24:00:00")
+  expect refusal("time,lat,lon,east,north\n{written},80,0,0,0\n")
+    .starts_with("time: must be a date")
+}
