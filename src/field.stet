@@ -389,5 +389,8 @@ fn Field.cells_around(self, site: Site) -> List<Site> {
   cells
 }
 
+// Returns the time of the first data, or none if the field is steady.
+pub fn Field.start(self) -> Moment? { Moment.from_ms(try (try @times).ticks.first()) }
+
 // Returns the time of the last data, or none if the field is steady.
 pub fn Field.end(self) -> Moment? { Moment.from_ms(try (try @times).ticks.last()) }

@@ -69,6 +69,11 @@ pub fn august(days: Size) -> List<time.Date> {
 
 pub fn calm() -> Field { arctic(_ => Vector.zero()) }
 
+// Returns a calm from 79°N to 81°N and from 9°W to 9°E, which lasts from `start` to `end`.
+pub fn calm_between(start: Moment, end: Moment) -> Field {
+  Field([start, end].flat_map(at => samples([79.0, 81.0], [-9.0, 9.0], at, _ => Vector.zero())))
+}
+
 // Returns a ship that can reach one area for the whole of 2027.
 pub fn ship_in(area: Polygon) -> Ship {
   Ship { zones: [Zone { from: date("2027-01-01"), to: date("2027-12-31"), areas: Areas([area]) }] }
