@@ -28,8 +28,9 @@ pub fn Forecast.launch(
 
   claim result.tracks.size == trials and result.dates == dates and identical(result.ship, ship)
   claim every track in result.tracks {
-    track.afloat.size <= dates.size
-      and every day, place in track.afloat { world.is_at_sea_with_data(place, noon(dates[day])) }
+    track.afloat.size <= dates.size and every day, place in track.afloat {
+      world.is_at_sea_with_data(place, noon(dates[day]), none)
+    }
   }
 
   // Each track is its own trial's, and nothing changes it afterward.
@@ -41,14 +42,16 @@ pub fn Forecast.launch(
 
 fn run_trial(world: World, buoy: Buoy, dates: [Date], seed: Int, number: Int) -> Track {
   // The track is followed from the time of the fix, so all that `follow` claims holds of it.
-  claim last World.follow(_, _, launched, asked) returned track
+  claim last World.follow(_, _, launched, asked, _) returned track
     and launched == buoy.time.moment()
     and asked == dates
     and identical(result, track)
   claim result.afloat.size <= dates.size
-  claim every day, place in result.afloat { world.is_at_sea_with_data(place, noon(dates[day])) }
+  claim every day, place in result.afloat {
+    world.is_at_sea_with_data(place, noon(dates[day]), none)
+  }
 
-  world.follow(Trial(buoy, seed, number), buoy.time.moment(), dates)
+  world.follow(Trial(buoy, seed, number), buoy.time.moment(), dates, none)
 }
 
 pub fn Forecast.is_recoverable(self, track: Track, day: Size) -> Bool {

@@ -4,15 +4,16 @@ import ./areas { Polygon }
 import ./buoy { Buoy }
 import ./coast { Land }
 import ./fixtures {
-  arctic, august, box, buoy_at, calm, exact_buoy_at, leg_between, samples, spaced, spin,
+  arctic, august, box, buoy_at, calm, calm_between, exact_buoy_at, leg_between, moment, samples,
+  spaced, spin,
 }
 
 fn carried_by(currents: Field, lands: [Land] = []) -> World {
   World { winds: calm(), currents, coast: Coast(lands) }
 }
 
-fn World.track_of(self, buoy: Buoy, days: Size, seed: Int = 1) -> Track {
-  @follow(Trial(buoy, seed, 0), buoy.time.moment(), august(days))
+fn World.track_of(self, buoy: Buoy, days: Size, seed: Int = 1, year: PastYear? = none) -> Track {
+  @follow(Trial(buoy, seed, 0), buoy.time.moment(), august(days), year)
 }
 
 // It runs up the date line, over the pole and down the prime meridian, at 43.2 km a day.
@@ -77,9 +78,9 @@ test "each step over the pole or the date line goes where the forces send it" (
   trial = Trial(buoy, seed, 0)
   lead = 2h + 1m * (Int(minutes_early) % 60)
   start = target.moved(exact_velocity(trial, axis, target) * -lead.float_seconds())
-  var here = world.sound(start, buoy.time.moment()) else panic("it's in the Arctic")
+  var here = world.sound(start, buoy.time.moment(), none) else panic("it's in the Arctic")
   for _ in 0..5 {
-    :afloat(next) = world.step(trial, here, 1h) else panic("nothing is in the way")
+    :afloat(next) = world.step(trial, here, 1h, none) else panic("nothing is in the way")
     expected = here.place.moved(exact_velocity(trial, axis, here.place) * 3600.0)
     expect next.place.distance(expected) < 1.0
     here = next
@@ -114,7 +115,7 @@ test "wind blows the buoy along, and to its right" {
 test "the first day is reached in short steps from a fix at any time" {
   buoy = exact_buoy_at(85.0, 0.0)
   launched = buoy.time.moment() - 100m
-  track = carried_by(transpolar_stream()).follow(Trial(buoy, 1, 0), launched, august(1))
+  track = carried_by(transpolar_stream()).follow(Trial(buoy, 1, 0), launched, august(1), none)
   expect track.afloat[0].distance(Point.at(85.0, 0.0)).is_near(3000.0, 1.0)
 }
 
@@ -153,10 +154,11 @@ test "a leg meets the nearer of two thin islands, even over the date line" {
   islands = [box(179.998, 179.999, 70.0, 71.0), box(-179.999, -179.998, 70.0, 71.0)]
   world = carried_by(calm(), lands_of(islands))
   (west, east) = (Point.at(70.5, 179.99), Point.at(70.5, -179.99))
-  expect world.first_hazard(leg_between(west, east)) == :land(0)
-  expect world.first_hazard(leg_between(east, west)) == :land(1)
-  expect world.first_hazard(leg_between(Point.at(71.5, 179.99), Point.at(71.5, -179.99))) is none
-  expect carried_by(calm()).first_hazard(leg_between(west, east)) is none
+  expect world.first_hazard(leg_between(west, east), none) == :land(0)
+  expect world.first_hazard(leg_between(east, west), none) == :land(1)
+  expect world.first_hazard(leg_between(Point.at(71.5, 179.99), Point.at(71.5, -179.99)), none)
+    is none
+  expect carried_by(calm()).first_hazard(leg_between(west, east), none) is none
 }
 
 // The step over the pole runs from 320 m short of it to 1,480 m past it. The smaller cap is 1 cm
@@ -218,14 +220,14 @@ test "near the pole, a leg is stopped by a patch if a walk along it is, and only
 
   // A trial that starts on land takes no step.
   if is_land and gaps[0] < 0.001 { return }
-  match world.first_hazard(leg_between(from, to)) {
+  match world.first_hazard(leg_between(from, to), none) {
     some(hazard) => {
       expect hazard == if is_land { :land(0) } else { :no_data }
       expect gaps.any(gap => gap < 7.0)
     }
     none => expect walk.all(
       place => world.coast.shore_at(place) is none
-        and world.sound(place, Moment.epoch()) is not none
+        and world.sound(place, Moment.epoch(), none) is not none
     )
   }
 }
@@ -319,7 +321,8 @@ test "a track is outside if the data is blank for a few minutes of a step" {
   })
 
   world = carried_by(Field(frames.flat_map(frame => frame)))
-  expect world.follow(Trial(buoy, 1, 0), buoy.time.moment() - 1h, august(1)).state(0) == :outside
+  expect world.follow(Trial(buoy, 1, 0), buoy.time.moment() - 1h, august(1), none).state(0)
+    == :outside
 }
 
 test "a track is outside once either grid's times run out" {
@@ -364,4 +367,134 @@ test "a track crosses the date line and the pole in a sea that's a hole in the l
   }
 
   expect carried_by(currents, lands).track_of(buoy, 2).state(1) is :drifting(_)
+}
+
+const fix_time = moment("2027-08-01T12:00:00Z")
+const twelve_years = 24h * 4383
+
+fn year_of(take winds: Field, handover: Moment) -> PastYear {
+  PastYear { number: 2015, handover, begins: handover - twelve_years, winds: Frozen.of(winds) }
+}
+
+// Returns a wind about 80°N 0°E that blows north, and goes from one speed to another.
+fn changing_wind(start: Moment, end: Moment, speeds: (F64, F64)) -> Field {
+  Field([(start, speeds.0), (end, speeds.1)].flat_map(((at, speed)) => {
+    samples(spaced(79.0, 0.1, 21), [-9.0, 0.0, 9.0], at, place => place.north() * speed)
+  }))
+}
+
+// The wind blows north ever harder, from an hour before the fix until the handover.
+fn rising_until(handover: Moment, lands: [Polygon] = []) -> World {
+  World {
+    ..carried_by(calm(), lands_of(lands)),
+    winds: changing_wind(fix_time - 1h, handover, (2.0, 12.0)),
+  }
+}
+
+type Minutes = Int where 0 <= it <= 2880
+
+// Thin ice goes straight downwind, at this share of the wind's speed.
+const windage = (1.3 * 0.0015 / (1026.0 * 0.005)).sqrt()
+
+// A second's error in the handover would be 30 cm or more.
+test "the winds change at the very moment of the handover, and then run on hour for hour" (
+  minutes: Minutes,
+) {
+  handover = fix_time + 1m * minutes
+  world = World {
+    ..carried_by(calm()),
+    winds: changing_wind(fix_time - 1h, handover, (10.0, 10.0)),
+  }
+
+  begins = handover - twelve_years
+  year = year_of(changing_wind(begins - 48h, begins + 48h, (0.0, -12.0)), handover)
+  (first, rest) = (60.0 * F64(minutes), 60.0 * F64(2880 - minutes))
+  metres = windage * (10.0 * first - (6.0 + 3.0 * rest / 172_800.0) * rest)
+  expected = Point.at(80.0 + (metres / sphere.earth_radius).to_degrees(), 0.0)
+  expect world.track_of(thin_buoy_at(80.0, 0.0), 3, 1, year).afloat[2].distance(expected) < 0.1
+}
+
+test "a trial has the errors that it would have had with no handover" (
+  minutes: Minutes,
+  seed: Int,
+) {
+  (buoy, handover) = (buoy_at(80.0, 0.0), fix_time + 1m * minutes)
+  world = World { ..carried_by(calm()), winds: calm_between(fix_time, handover) }
+  end = world.track_of(buoy, 4, seed, year_of(calm(), handover)).afloat[3]
+  expect end.distance(carried_by(calm()).track_of(buoy, 4, seed).afloat[3]) < 0.01
+}
+
+// The trial may meet land to its north-east or the edge of the currents, and the past winds blow
+// it back from both.
+test "past winds change nothing up to the handover, and bring back no trial" (
+  minutes: Minutes,
+  seed: Int,
+) {
+  (buoy, handover) = (buoy_at(80.0, 0.0), fix_time + 24h + 1m * minutes)
+  world = World {
+    ..rising_until(handover, [box(0.2, 5.0, 80.1, 81.0)]),
+    currents: Field(samples([78.0, 80.15], [-9.0, 9.0], none, _ => Vector.zero())),
+  }
+
+  without = world.track_of(buoy, 5, seed)
+  track = world.track_of(buoy, 5, seed, year_of(arctic(place => place.north() * -9.0), handover))
+  for day, date in august(5) {
+    if noon(date) > handover { break }
+    expect track.state(day) == without.state(day)
+    if without.state(day) is not :drifting(_) { expect track == without }
+  }
+
+  if without.shore is not none { expect track == without }
+}
+
+test "in the step that has the handover, a trial grounds on just the shores that it would have" {
+  (buoy, handover) = (buoy_at(80.0, 0.0), fix_time + each(10m, 30m, 50m, 60m, 80m))
+
+  // This finds the farthest shore that the trial gets to without past winds, to a millimetre.
+  var reached = Trial(buoy, 1, 0).start.lat, missed = 80.1
+  while missed - reached > 1e-8 {
+    lat = (reached + missed) / 2.0
+    track = rising_until(handover, [box(-5.0, 5.0, lat, 81.0)]).track_of(buoy, 2)
+    if track.shore is none { missed = lat } else { reached = lat }
+  }
+
+  year = year_of(arctic(place => place.north() * -20.0), handover)
+  nearer = rising_until(handover, [box(-5.0, 5.0, reached - 1e-8, 81.0)])
+  farther = rising_until(handover, [box(-5.0, 5.0, missed, 81.0)])
+  expect nearer.track_of(buoy, 2, 1, year).state(1) == :grounded(0)
+  expect farther.track_of(buoy, 2, 1, year).state(1) is :drifting(_)
+}
+
+test "past winds don't fill a gap in the forecast's, even in its last minute" {
+  handover = fix_time + each(20m, 40m, 60m)
+  frames = List.filled_by(61, i => {
+    samples([79.0, 81.0], [-9.0, 9.0], handover - 1m * i, _ => if i == 0 {
+      none
+    } else {
+      Vector.zero()
+    })
+  })
+
+  world = World { ..carried_by(calm()), winds: Field(frames.flat_map(frame => frame)) }
+  expect world.track_of(buoy_at(80.0, 0.0), 2, 1, year_of(calm(), handover)).state(1) == :outside
+}
+
+test "a blank in a past year only matters after the handover" {
+  handover = fix_time + 23h + each(20m, 60m)
+  blank = each(-1, 0, 1, 5)
+  frames = List.filled_by(13, i => {
+    at = handover - twelve_years + 5m * (i - 2)
+    samples([79.0, 81.0], [-9.0, 9.0], at, _ => if i - 2 == blank { none } else { Vector.zero() })
+  })
+
+  year = year_of(Field(frames.flat_map(frame => frame)), handover)
+  track = rising_until(handover).track_of(buoy_at(80.0, 0.0), 2, 1, year)
+  expect (track.state(1) is :outside) == (blank >= 0 and handover < fix_time + 24h)
+}
+
+test "with no winds of its own, a world has the past year's from the fix, and this year's currents" {
+  world = World { ..carried_by(calm_between(fix_time, fix_time + 24h)), winds: none }
+  buoy = buoy_at(80.0, 0.0)
+  expect world.track_of(buoy, 3, 1, year_of(calm(), fix_time)).afloat.size == 2
+  expect world.track_of(buoy, 3, 1, year_of(arctic(_ => none), fix_time)).state(0) == :outside
 }
