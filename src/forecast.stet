@@ -3,6 +3,7 @@ import parallel
 import time { Date }
 import ./buoy { Buoy }
 import ./coast { Coast }
+import ./past { PastYear }
 import ./region { Region }
 import ./ship { Ship }
 import ./sphere { Point }
@@ -10,8 +11,8 @@ import ./track { Track, World, noon }
 import ./trial { Trial }
 import ./window { Window }
 
-// Days count from 0, and are places in `dates`.
-pub data Forecast { dates: List<Date>, tracks: List<Track>, ship: Ship }
+// Days count from 0, and are places in `dates`. `years` is empty if there are no past winds.
+pub data Forecast { dates: List<Date>, tracks: List<Track>, ship: Ship, years: List<PastYear> = [] }
 
 // `recoverable` is the part of `drifting` that the ship can reach.
 pub data Counts { drifting: Int, grounded: Int, outside: Int, recoverable: Int }
@@ -23,35 +24,53 @@ pub fn Forecast.launch(
   dates: [Date],
   trials: Int,
   seed: Int,
+  years: [PastYear] = [],
 ) -> Forecast {
   require trials >= 0
 
   claim result.tracks.size == trials and result.dates == dates and identical(result.ship, ship)
-  claim every track in result.tracks {
+  claim identical(result.years, years)
+  claim every i, track in result.tracks {
     track.afloat.size <= dates.size and every day, place in track.afloat {
-      world.is_at_sea_with_data(place, noon(dates[day]), none)
+      world.is_at_sea_with_data(place, noon(dates[day]), year_of(i, years))
     }
   }
 
-  // Each track is its own trial's, and nothing changes it afterward.
-  claim every i, track in result.tracks { identical(track, run_trial(world, buoy, dates, seed, i)) }
+  // Each track is its own trial's, in its own year, and nothing changes it afterward.
+  claim every i, track in result.tracks {
+    identical(track, run_trial(world, buoy, dates, seed, i, year_of(i, years)))
+  }
 
-  tracks = parallel.filled_by(trials, i => run_trial(world, buoy, dates, seed, i))
-  Forecast { dates: copy dates, tracks, ship }
+  tracks =
+    parallel.filled_by(trials, i => run_trial(world, buoy, dates, seed, i, year_of(i, years)))
+  Forecast { dates: copy dates, tracks, ship, years: copy years }
 }
 
-fn run_trial(world: World, buoy: Buoy, dates: [Date], seed: Int, number: Int) -> Track {
+// The trials are dealt to the years in turn.
+fn year_of(trial: Size, years: [PastYear]) -> PastYear? {
+  if years.is_empty() { none } else { years[trial % years.size] }
+}
+
+fn run_trial(
+  world: World,
+  buoy: Buoy,
+  dates: [Date],
+  seed: Int,
+  number: Int,
+  year: PastYear?,
+) -> Track {
   // The track is followed from the time of the fix, so all that `follow` claims holds of it.
-  claim last World.follow(_, _, launched, asked, _) returned track
+  claim last World.follow(_, _, launched, asked, kept) returned track
     and launched == buoy.time.moment()
     and asked == dates
+    and identical(kept, year)
     and identical(result, track)
   claim result.afloat.size <= dates.size
   claim every day, place in result.afloat {
-    world.is_at_sea_with_data(place, noon(dates[day]), none)
+    world.is_at_sea_with_data(place, noon(dates[day]), year)
   }
 
-  world.follow(Trial(buoy, seed, number), buoy.time.moment(), dates, none)
+  world.follow(Trial(buoy, seed, number), buoy.time.moment(), dates, year)
 }
 
 pub fn Forecast.is_recoverable(self, track: Track, day: Size) -> Bool {

@@ -1,4 +1,4 @@
-// The command: reads the five files, runs the forecast and prints it.
+// The command: reads the files, runs the forecast and prints it.
 import cli
 import io
 import json
@@ -8,25 +8,27 @@ import ./coast { Coast }
 import ./field { Field }
 import ./forecast { Forecast }
 import ./grid_file
+import ./past { PastFile, PastYear }
 import ./problem { Problem }
 import ./report
 import ./schedule
 import ./ship { Ship }
-import ./track { World }
+import ./track { World, noon }
 
 type Count = Int where it >= 1
 
 // Forecasts where an ice buoy will drift, and where and when a ship could recover it.
 data Options {
-  buoy: cli.File,        // the last position and its time, as JSON
-  winds: cli.File,       // a grid of winds at 10 m, as CSV
-  currents: cli.File,    // a grid of currents under the ice, as CSV
-  coast: cli.File,       // polygons of land, as GeoJSON
-  ship: cli.File,        // polygons that the ship can reach and their dates, as GeoJSON
-  days: Count?,          // how many days to forecast, if not until the grids end
-  window: Count = 3,     // the most days that the ship can spend searching
-  trials: Count = 1000,  // how many drifts to launch
-  seed: Int = 1,         // the same seed gives the same forecast
+  buoy: cli.File,              // the last position and its time, as JSON
+  winds: cli.File?,            // a grid of winds at 10 m, as CSV
+  past_winds: List<cli.File>,  // a grid of past years' winds, for after --winds ends
+  currents: cli.File,          // a grid of currents under the ice, as CSV
+  coast: cli.File,             // polygons of land, as GeoJSON
+  ship: cli.File,              // polygons that the ship can reach and their dates, as GeoJSON
+  days: Count?,                // how many days to forecast, if not until the grids end
+  window: Count = 3,           // the most days that the ship can spend searching
+  trials: Count = 1000,        // how many drifts to launch
+  seed: Int = 1,               // the same seed gives the same forecast
 }
 
 Options is cli.Cli
@@ -44,23 +46,60 @@ fn load<T: Owned>(file: cli.File, parse: fn(Str) -> T fails Problem | json.Error
   }
 }
 
+fn load_winds(file: cli.File) -> Field { load(file, text => Field(grid_file.parse(text, :wind))) }
+
+// Reads any past winds, which take over from `winds`.
+fn load_years(
+  options: Options,
+  winds: Field?,
+  launched: Moment,
+  last_noon: Moment,
+) -> List<PastYear> {
+  if options.past_winds.is_empty() { return [] }
+
+  handover = past.handover(winds, launched)
+  var files = List<PastFile>()
+  for file in options.past_winds {
+    files.push(PastFile { name: "{file}", winds: Frozen.of(load_winds(file)) })
+  }
+
+  years = past.years(files, handover, last_noon)
+  if options.trials < years.size {
+    fail Problem {
+      message: "--trials must be at least {years.size}, which is one for each past year",
+    }
+  }
+
+  years
+}
+
 // It can't read the clock, the environment or the system's random numbers, so only the files and
 // the options decide a forecast.
 fn run(options: Options) -> Text uses files.read {
+  has_past_winds = not options.past_winds.is_empty()
+  if options.winds is none and not has_past_winds {
+    fail Problem { message: "--winds or --past-winds is needed" }
+  }
+
+  if has_past_winds and options.days is none {
+    fail Problem { message: "--past-winds needs --days" }
+  }
+
   buoy = load(options.buoy, text => Buoy.parse(text))
   ship = load(options.ship, text => Ship.parse(text))
   coast = load(options.coast, text => Coast.parse(text))
-  winds = load(options.winds, text => Field(grid_file.parse(text, :wind)))
+  winds = if options.winds is some(file) { load_winds(file) } else { none }
   currents = load(options.currents, text => {
     var samples = grid_file.parse(text, :current)
     coast.still_currents_on_land(edit samples)
     Field(samples)
   })
 
-  ends = [winds.end(), currents.end()].filter_map(end => end)
+  ends = [winds?.end(), currents.end()].filter_map(end => end)
   dates = schedule.dates(buoy.time.moment(), ends, options.days)
+  years = load_years(options, winds, buoy.time.moment(), noon(dates[dates.size - 1]))
   world = World { winds, currents, coast }
-  forecast = Forecast.launch(world, buoy, ship, dates, options.trials, options.seed)
+  forecast = Forecast.launch(world, buoy, ship, dates, options.trials, options.seed, years)
   trials = options.trials.with_noun("trial", "trials")
   "{trials} from lat {buoy.lat}, lon {buoy.lon} at {buoy.time}, with seed {options.seed}.\n"
     + report.write(forecast, world.coast, options.window)

@@ -378,3 +378,113 @@ test "a buoy grounds on a shore that's the side of a cell with no currents" with
       """)
   })
 }
+
+const sea_inputs = "--buoy buoy --currents currents --coast coast --ship ship"
+
+// Returns the rows for a grid's four corners. `stamp` is a time and its comma, or is empty.
+fn corners(
+  stamp: Str,
+  velocity: Str,
+  lats: [F64; 2] = [78.0, 84.0],
+  lons: [Int; 2] = [-10, 30],
+) -> Text {
+  var rows = ""
+  for lat in lats {
+    for lon in lons { rows += "{stamp}{lat},{lon},{velocity}\n" }
+  }
+
+  rows
+}
+
+// Each frame is a date and an hour, and the wind that's everywhere then.
+fn write_winds(
+  path: Str,
+  frames: [(Str, Str)],
+  lats: [F64; 2] = [78.0, 84.0],
+  lons: [Int; 2] = [-10, 30],
+) {
+  rows = frames.map(((hour, wind)) => corners("{hour}:00:00Z,", wind, lats, lons))
+  write_file(path, "time,lat,lon,east,north\n" + rows.join(""))
+}
+
+// Writes a file that's named for its year, and has one wind from July to September.
+fn write_summer(year: Int, wind: Str, lats: [F64; 2] = [78.0, 84.0]) {
+  write_winds("{year}.csv", [("{year}-07-01T00", wind), ("{year}-10-01T00", wind)], lats)
+}
+
+fn write_exact_buoy(lat: Str, lon: Str, hour: Str = "2027-08-01T12") {
+  write_file(
+    "buoy",
+    exact_buoy.replace("85", lat).replace("180", lon).replace("2027-08-01T12", hour),
+  )
+}
+
+// A west wind blows over still, open water, and its forecast ends a day after the fix.
+fn with_short_forecast(scene: fn()) {
+  with_tool(() => {
+    write_exact_buoy("81.0011", "10.0107")
+    write_winds("winds", [("2027-08-01T00", "6,0"), ("2027-08-02T12", "6,0")])
+    write_file("currents", "lat,lon,east,north\n" + corners("", "0,0"))
+    write_features("coast", [])
+    write_features("ship", [])
+    scene()
+  })
+}
+
+test "past winds that are like the forecast's give the report of a longer forecast" with scenarios {
+  with_short_forecast(() => {
+    write_file("buoy", `{"time": "2027-08-01T06:25:00Z", "lat": 81.1, "lon": 10.1}`)
+    write_winds("longer", [("2027-08-01T00", "6,0"), ("2027-08-09T00", "6,0")])
+    write_winds("past", [("2011-01-01T00", "6,0"), ("2014-01-01T00", "6,0")])
+    expected = run_command("{sea_inputs} --winds longer --days 5 --trials 9").stdout
+      .replace("\nAt 12:00", "\nPast winds take over at 2027-08-02T12:00:00Z.\nAt 12:00")
+    expect expected.contains("Grounding risk by 2027-08-05")
+    expect run_command("{inputs} --past-winds past --days 5 --trials 9").stdout
+      .starts_with(expected)
+  })
+}
+
+test "a year that two files give is refused" with scenarios {
+  with_short_forecast(() => {
+    write_summer(2015, "2,-10")
+    write_winds("b.csv", [("2014-01-01T00", "0,5"), ("2016-01-01T00", "0,5")])
+    expect run_command("{inputs} --past-winds 2015.csv --past-winds b.csv --days 4 --trials 4")
+      == refusal("2015.csv and b.csv both give the year 2015")
+  })
+}
+
+test "a past file that gives no year, or is steady, is refused" with scenarios {
+  with_short_forecast(() => {
+    write_summer(2015, "2,-10")
+    write_winds("short.csv", [("2016-07-01T00", "0,5"), ("2016-08-04T06", "0,5")])
+    expect run_command("{inputs} --past-winds 2015.csv --past-winds short.csv --days 4 --trials 4")
+      == refusal(
+        "short.csv: no year in it has the winds to stand for 2027-08-02T12:00:00Z to 2027-08-04T12:00:00Z"
+      )
+    write_file("steady.csv", dead_calm)
+    expect run_command("{inputs} --past-winds steady.csv --days 4")
+      == refusal("steady.csv: past winds need times, and these are steady")
+  })
+}
+
+test "there have to be winds, and past winds need --days and a trial for each year" with scenarios {
+  with_short_forecast(() => {
+    write_winds("past", [("2011-01-01T00", "6,0"), ("2014-01-01T00", "6,0")])
+    expect run_command("{sea_inputs} --days 4") == refusal("--winds or --past-winds is needed")
+    expect run_command("{inputs} --past-winds past") == refusal("--past-winds needs --days")
+    expect run_command("{inputs} --past-winds past --days 4 --trials 2")
+      == refusal("--trials must be at least 3, which is one for each past year")
+  })
+}
+
+test "past winds can't take over from winds that are steady or end before the fix" with scenarios {
+  with_short_forecast(() => {
+    write_summer(2015, "2,-10")
+    command = "{inputs} --past-winds 2015.csv --days 4"
+    write_file("winds", dead_calm)
+    expect run_command(command) == refusal("--winds is steady, so past winds would never take over")
+    write_winds("winds", [("2027-08-01T00", "6,0"), ("2027-08-01T11", "6,0")])
+    expect run_command(command)
+      == refusal("--winds ends at 2027-08-01T11:00:00Z, before the buoy's fix")
+  })
+}

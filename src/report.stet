@@ -1,4 +1,5 @@
 // Puts a forecast into words.
+import time
 import unicode { Align }
 import ./coast { Coast }
 import ./forecast { Forecast }
@@ -7,7 +8,9 @@ import ./region { Region }
 pub fn write(forecast: Forecast, coast: Coast, stay: Int) -> Text {
   require forecast.dates.size >= 1, forecast.tracks.size >= 1, stay >= 1
 
-  [daily_table(forecast), risks(forecast, coast), recovery(forecast, coast, stay)].join("\n")
+  text = [daily_table(forecast), risks(forecast, coast), recovery(forecast, coast, stay)].join("\n")
+  year = forecast.years.first() else return text
+  "Past winds take over at {time.Timestamp.of(year.handover)}.\n{text}"
 }
 
 fn daily_table(forecast: Forecast) -> Text {
