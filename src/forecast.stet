@@ -17,6 +17,10 @@ pub data Forecast { dates: List<Date>, tracks: List<Track>, ship: Ship, years: L
 // `recoverable` is the part of `drifting` that the ship can reach.
 pub data Counts { drifting: Int, grounded: Int, outside: Int, recoverable: Int }
 
+// What became of one past year's trials. `grounded` and `outside` are as on the last day.
+// `in_window` and `any_day` count those that are recoverable at least once.
+pub data YearCounts { trials: Int, grounded: Int, outside: Int, in_window: Int, any_day: Int }
+
 pub fn Forecast.launch(
   world: World,
   buoy: Buoy,
@@ -46,9 +50,11 @@ pub fn Forecast.launch(
   Forecast { dates: copy dates, tracks, ship, years: copy years }
 }
 
-// The trials are dealt to the years in turn.
+// The trials are dealt to the years in turn. This returns a trial's place in `years`.
+fn turn_of(trial: Size, years: [PastYear]) -> Size { trial % years.size }
+
 fn year_of(trial: Size, years: [PastYear]) -> PastYear? {
-  if years.is_empty() { none } else { years[trial % years.size] }
+  if years.is_empty() { none } else { years[turn_of(trial, years)] }
 }
 
 fn run_trial(
@@ -113,6 +119,7 @@ pub fn Forecast.best_window(self, stay: Int) -> Window? {
   require stay >= 1
 
   claim if @chances() returns chances { window.is_best(chances, @dates.size, stay, result) }
+  claim (result?.reached else 0) == @tracks.count(track => @is_in_window(track, result))
 
   window.best(@chances(), @dates.size, stay)
 }
@@ -125,6 +132,53 @@ fn Forecast.chances(self) -> List<List<Bool>> {
   }
 
   @tracks.map(track => List.filled_by(@dates.size, day => @is_recoverable(track, day)))
+}
+
+pub fn Forecast.is_in_window(self, track: Track, chosen: Window?) -> Bool {
+  chosen is some(days) and @is_reached(track, days.first, days.last)
+}
+
+fn Forecast.is_reached(self, track: Track, first: Size, last: Size) -> Bool {
+  claim result == any day in 0..@dates.size { first <= day <= last and @is_recoverable(track, day) }
+
+  for day in first..last + 1 {
+    if @is_recoverable(track, day) { return true }
+  }
+
+  false
+}
+
+// Returns a row for each of `years`.
+pub fn Forecast.year_counts(self, chosen: Window?) -> List<YearCounts> {
+  require @years.size >= 1, @dates.size >= 1
+
+  // The rows add up to the report's own counts.
+  spec end = @dates.size - 1
+  claim result.size == @years.size
+  claim result.sum(row => row.trials) == @tracks.size
+  claim result.sum(row => row.grounded) == @counts(end).grounded
+  claim result.sum(row => row.outside) == @counts(end).outside
+  claim result.sum(row => row.in_window) == @tracks.count(track => @is_in_window(track, chosen))
+  claim result.sum(row => row.any_day) == @tracks.count(track => @is_reached(track, 0, end))
+
+  // No row counts more trials than it has, or more in the window than on any day.
+  claim every row in result {
+    row.grounded + row.outside <= row.trials and row.in_window <= row.any_day <= row.trials
+  }
+
+  last = @dates.size - 1
+  empty = YearCounts { trials: 0, grounded: 0, outside: 0, in_window: 0, any_day: 0 }
+  var rows = List.filled(@years.size, empty)
+  for trial, track in @tracks {
+    edit row = rows[turn_of(trial, @years)]
+    row.trials += 1
+    if track.state(last) is :grounded(_) { row.grounded += 1 }
+    if track.state(last) is :outside { row.outside += 1 }
+    if @is_in_window(track, chosen) { row.in_window += 1 }
+    if @is_reached(track, 0, last) { row.any_day += 1 }
+  }
+
+  rows
 }
 
 // Returns the region of all the trials that are still drifting.

@@ -2,15 +2,19 @@
 import time
 import unicode { Align }
 import ./coast { Coast }
-import ./forecast { Forecast }
+import ./forecast { Forecast, YearCounts }
 import ./region { Region }
+import ./window as windows { Window }
 
 pub fn write(forecast: Forecast, coast: Coast, stay: Int) -> Text {
   require forecast.dates.size >= 1, forecast.tracks.size >= 1, stay >= 1
 
-  text = [daily_table(forecast), risks(forecast, coast), recovery(forecast, coast, stay)].join("\n")
+  window = forecast.best_window(stay)
+  text =
+    [daily_table(forecast), risks(forecast, coast), recovery(forecast, coast, window)].join("\n")
   year = forecast.years.first() else return text
-  "Past winds take over at {time.Timestamp.of(year.handover)}.\n{text}"
+  handover = time.Timestamp.of(year.handover)
+  "Past winds take over at {handover}.\n{text}\n{year_table(forecast, window)}"
 }
 
 fn daily_table(forecast: Forecast) -> Text {
@@ -30,10 +34,25 @@ fn daily_table(forecast: Forecast) -> Text {
     rows.push(row)
   }
 
+  "At 12:00 UTC, circles about each centre hold 50% and 90% of the drifting trials.\n\n"
+    + table_text(rows)
+}
+
+fn year_table(forecast: Forecast, window: Window?) -> Text {
+  var rows: List<List<Text>> = [["year", "trials", "grounded", "outside", "in window", "any day"]]
+  for i, counts in forecast.year_counts(window) {
+    YearCounts { trials, grounded, outside, in_window, any_day } = counts
+    cells = [forecast.years[i].number, trials, grounded, outside, in_window, any_day]
+    rows.push(cells.map(cell => "{cell}"))
+  }
+
+  table_text(rows)
+}
+
+fn table_text(rows: [List<Text>]) -> Text {
   var alignments = List.filled(rows[0].size, Align.right)
   alignments[0] = :left
-  "At 12:00 UTC, circles about each centre hold 50% and 90% of the drifting trials.\n\n"
-    + unicode.format_table(rows, alignments)
+  unicode.format_table(rows, alignments)
 }
 
 fn region_cells(search: Region?) -> List<Text> {
@@ -64,9 +83,8 @@ fn risks(forecast: Forecast, coast: Coast) -> Text {
   text
 }
 
-fn recovery(forecast: Forecast, coast: Coast, stay: Int) -> Text {
-  window = forecast.best_window(stay)
-    else return "No recovery window: no drifting trial comes within the ship's reach.\n"
+fn recovery(forecast: Forecast, coast: Coast, best: Window?) -> Text {
+  window = best else return "No recovery window: no drifting trial comes within the ship's reach.\n"
   trials = forecast.tracks.size
   days = List.filled_by(window.last - window.first + 1, i => window.first + i)
   day = days.max_by(each_day => (forecast.counts(each_day).recoverable, -each_day))
@@ -81,8 +99,7 @@ fn recovery(forecast: Forecast, coast: Coast, stay: Int) -> Text {
 
     """
   leaving = forecast.tracks.count(track => {
-    track.state(forecast.dates.size - 1) is :outside
-      and days.any(each_day => forecast.is_recoverable(track, each_day))
+    track.state(forecast.dates.size - 1) is :outside and forecast.is_in_window(track, best)
   })
 
   if leaving > 0 {

@@ -1,6 +1,7 @@
 import ./areas { Areas }
 import ./coast { Land }
-import ./fixtures { august, box, ship_in }
+import ./fixtures { august, box, calm_between, ship_in }
+import ./past { PastYear }
 import ./ship { Ship, Zone }
 import ./sphere { Point, Vector }
 import ./track { Track }
@@ -10,12 +11,12 @@ fn track(lats: [F64], shore: Int? = none) -> Track {
   Track { afloat: lats.map(lat => Point.at(lat, 10.0)), shore }
 }
 
-fn report_of(tracks: [Track], stay: Size) -> Text {
+fn report_of(tracks: [Track], stay: Size, take years: List<PastYear> = []) -> Text {
   isle = box(0.0, 1.0, 70.0, 71.0)
   coast =
     Coast([Land { name: "Rock", polygons: [isle] }, Land { name: "Twins", polygons: [isle, isle] }])
   ship = ship_in(box(0.0, 20.0, 70.0, 80.5))
-  write(Forecast { dates: august(3), tracks: copy tracks, ship }, coast, stay)
+  write(Forecast { dates: august(3), tracks: copy tracks, ship, years }, coast, stay)
 }
 
 test "a report has the days, the risks and the window" {
@@ -68,10 +69,14 @@ fn holds_share(northings: [Northing], lat: Str, lon: Str, km: Str, share: Int) -
   100 * inside >= share * northings.size
 }
 
-test "what's printed is true of the tracks" (fates: Fates, stay: Stay) {
-  tracks = fates.map(
+fn tracks_of(fates: Fates) -> List<Track> {
+  fates.map(
     ((path, is_grounded)) => track(path.map(n => lat_of(n)), if is_grounded { 0 } else { none })
   )
+}
+
+test "what's printed is true of the tracks" (fates: Fates, stay: Stay) {
+  tracks = tracks_of(fates)
   lines = report_of(tracks, stay).lines().map(line => line.words().list().map(word => "{word}"))
   for day in 0..3 {
     cells = lines[3 + day]
@@ -110,7 +115,48 @@ test "what's printed is true of the tracks" (fates: Fates, stay: Stay) {
   expect if leaving == 0 { lines.size == at + 4 } else { lines[at + 4].has("({leaving}") }
 }
 
-fn reached(fates: Fates, first: Int, last: Int) -> List<(Northings, Bool)> {
+type YearCount = Int where 1 <= it <= 4
+
+test "each year's row is true of its own tracks, and the rest is as without years" (
+  fates: Fates,
+  stay: Stay,
+  count: YearCount,
+) {
+  tracks = tracks_of(fates)
+  at = Moment.epoch()
+  winds = Frozen.of(calm_between(at, at))
+  years =
+    List.filled_by(count, i => PastYear { number: 1950 + 2 * i, handover: at, begins: at, winds })
+  plain = report_of(tracks, stay)
+  report = report_of(tracks, stay, years)
+  rows =
+    (try report.strip_prefix("Past winds take over at 1970-01-01T00:00:00Z.\n{plain}\n")).lines()
+  expect rows.size == 1 + count
+
+  (first, last) = match plain.cut_text("Best recovery window: ").1 {
+    some(dates) => (day_of(dates), day_of(dates[14..]))
+    none => (0, -1)
+  }
+
+  var hands = List.filled(count, List<(Northings, Bool)>())
+  for round in fates.chunks(count) {
+    for i, fate in round { hands[i].push(fate) }
+  }
+
+  for i, hand in hands {
+    expected = [
+      1950 + 2 * i,
+      hand.size,
+      hand.count(((path, is_grounded)) => path.size < 3 and is_grounded),
+      hand.count(((path, is_grounded)) => path.size < 3 and not is_grounded),
+      reached(hand, first, last).size,
+      reached(hand, 0, 2).size,
+    ]
+    expect rows[1 + i].words().filter_map(word => word.to_int()) == expected
+  }
+}
+
+fn reached(fates: [(Northings, Bool)], first: Int, last: Int) -> List<(Northings, Bool)> {
   fates.filter(
     ((path, _)) => [0, 1, 2].any(day => first <= day <= last and path.get(day) is some(0..=4))
   )
