@@ -45,6 +45,7 @@ metres over a border. The daily table's centres are plain means, and may be anyw
 
 | Option | Default | |
 |-|-|-|
+| `--past-winds FILE` | none | winds for after `--winds` ends, given once for each file |
 | `--days N` | until the first grid ends | how many days to forecast |
 | `--window N` | 3 | the most days that the ship can spend searching |
 | `--trials N` | 1000 | how many drifts to launch |
@@ -52,6 +53,50 @@ metres over a border. The daily table's centres are plain means, and may be anyw
 
 It exits with 0 after a forecast, even one with no window, with 2 for input that it can't use, and
 with 3 if its output was lost.
+
+## Past the end of the wind forecast
+A wind forecast lasts about two weeks. To look further ahead, let the trials go on through the winds of
+past years. Here the forecast has just the first 15 days of the winds above:
+
+    tmp/main --buoy example/buoy.json --winds example/forecast.csv --currents example/currents.csv \
+      --coast example/coast.geojson --ship example/ship.geojson --days 36 \
+      --past-winds example/2015.csv --past-winds example/2016.csv --past-winds example/2017.csv
+
+```text
+1,000 trials from lat 89.6, lon 178 at 2027-08-01T06:00:00Z, with seed 1.
+Past winds take over at 2027-08-16T00:00:00Z.
+...
+Best recovery window: 2027-08-31 to 2027-09-02
+  In reach on at least one day: 36.4% (364 of 1000)
+  Best day: 2027-09-02, with 36.1% (361 of 1000)
+  That day, 90% of those are within 129.1 km of lat 83.955, lon -5.399.
+
+year  trials  grounded  outside  in window  any day
+2015     334         0        0        111      111
+2016     333         2        0         52       54
+2017     333         0        0        201      201
+```
+
+**A few years understate the spread.** A year's trials all share its weather, so three years are only three
+samples of it, however many trials you launch. The circles are then likely to be too small, and the
+percentages too sure. Use as many years as you can, and see how much their rows differ.
+
+The daily table, the risks and the window cover all the trials together. In a year's row, `grounded` and
+`outside` are as on the last day. `in window` counts its trials that are recoverable on at least one day
+of the best window, and `any day` those that are on any day.
+
+- **The handover** is the last time in `--winds`, or the time of the fix if you leave `--winds` out. Up to
+  and including it, only `--winds` counts. Afterward, or throughout without `--winds`, only the trial's
+  past year does. The two aren't blended, and neither fills the other's gaps. The currents, the ship's
+  dates and all printed dates stay in the real year, so the currents have to last the whole run.
+- **A year** begins at each moment within a file's times that has the handover's month, day and UTC time,
+  so a long file gives several. For 29 February, a year without one uses the 28th. From there its winds
+  run on hour for hour. It's left out if its file would end before the forecast's last noon.
+- **The trials** are dealt to the years in turn, earliest first. Each keeps its year, and the start, floe
+  and errors that it would have had without past winds.
+
+Past winds need `--days`, and at least as many trials as years. A past file that's steady or gives no year
+is refused, and so are a year that two files give, and a `--winds` that's steady or ends before the fix.
 
 ## The files
 Angles are degrees north and east. Longitudes may count from -180 or from 0.
@@ -76,6 +121,13 @@ Speeds are in m/s, *toward* the east and the north. A file with no `time` column
 to be a row for every time, latitude and longitude, in any order. Where there's no data, leave the
 speeds empty or write NaN. A trial is outside the data once it's beyond either grid's edges or times,
 or in a cell with a blank corner, however briefly.
+
+Files from the archives may call those columns `valid_time`, `latitude` and `longitude`, with `u10` and
+`v10` for winds, or `uo` and `vo` for currents. Where a file has both names for a column, the archives' is
+ignored, so remove a `time` column that only says when a forecast was issued. A grid's times may be written
+`2015-08-01T06:00:00Z`, or in UTC as `2015-08-01 06:00:00`, or `2015-08-01` for midnight. Each file of
+**past winds** has its own extent and spacing. Its times can't skip from one summer to the next, so give
+separate seasons a file each.
 
 A grid may be as coarse as you like. A spacing, or a run of them, that's over 1.5 times those beside it is
 refused, as rows that were dropped. Every other is blended across, however wide, such as two ten-day

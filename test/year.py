@@ -1,7 +1,8 @@
 #!/usr/bin/env python3
 """Runs the built program, $PROGRAM, at full size, and checks the rules on what it prints.
 
-That's 5,000 trials for a year, on 700,000 rows of wind and a coast with 200,000 corners.
+That's 5,000 trials for a year, on 700,000 rows of wind and a coast with 200,000 corners. Then it's
+the same with 15 days of those winds, and two past years.
 """
 import json
 import os
@@ -26,22 +27,37 @@ def ragged_oval(lat, lon, radius, corners, **properties):
 
 
 make_grids = Path(__file__).parent.parent / "example" / "make_grids.py"
-subprocess.check_call([sys.executable, make_grids, "365", "6", "2", "10", "66"])
+subprocess.check_call([sys.executable, make_grids, "365", "6", "2", "10", "66", "2015", "2016"])
 write_features("coast", [ragged_oval(72 + i % 3, 18 * i - 180, 0.4, 10_000) for i in range(20)])
 write_features("ship", [ragged_oval(68, 0, 8, 1000, **{"from": "2027-08-01", "to": "2028-08-01"})])
 Path("buoy").write_text('{"time": "2027-08-01T06:00:00Z", "lat": 76, "lon": 179}')
 
-arguments = "--buoy buoy --winds winds.csv --currents currents.csv --coast coast --ship ship"
-command = [os.environ["PROGRAM"], *arguments.split(), "--trials", str(TRIALS), "--window", "30"]
-report = subprocess.check_output(command, text=True)
-days = [list(map(int, line.split()[5:])) for line in report.splitlines() if line.startswith("202")]
 
-assert len(days) == 365
-for before, (drifting, grounded, outside, recoverable) in zip([[TRIALS, 0, 0]] + days, days):
-    assert drifting + grounded + outside == TRIALS
-    assert grounded >= before[1] and outside >= before[2]
-    assert recoverable <= drifting
+def forecast(winds):
+    """Returns the report's lines, and each day's four counts."""
+    arguments = f"--buoy buoy {winds} --currents currents.csv --coast coast --ship ship"
+    command = [os.environ["PROGRAM"], *arguments.split(), "--trials", str(TRIALS), "--window", "30"]
+    report = subprocess.check_output(command, text=True)
+    lines = report.splitlines()
+    days = [list(map(int, line.split()[5:])) for line in lines if line.startswith("202")]
 
-# Every fate came about, so those checks weren't idle.
-assert all(any(day[column] > 0 for day in days) for column in range(4))
-assert "Best recovery window" in report
+    assert len(days) == 365
+    for before, (drifting, grounded, outside, recoverable) in zip([[TRIALS, 0, 0]] + days, days):
+        assert drifting + grounded + outside == TRIALS
+        assert grounded >= before[1] and outside >= before[2]
+        assert recoverable <= drifting
+
+    # Every fate came about, so those checks weren't idle.
+    assert all(any(day[column] > 0 for day in days) for column in range(4))
+    assert "Best recovery window" in report
+    return lines, days
+
+
+plain, _ = forecast("--winds winds.csv")
+lines, days = forecast("--winds forecast.csv --past-winds 2016.csv --past-winds 2015.csv --days 365")
+assert [line.split() for line in lines[5:20]] == [line.split() for line in plain[4:19]]
+
+years, trials, grounded, outside, in_window, _ = zip(*(map(int, line.split()) for line in lines[-2:]))
+assert years == (2015, 2016)
+assert [sum(trials), sum(grounded), sum(outside)] == [TRIALS, *days[-1][1:3]]
+assert any("at least one day" in line and f"({sum(in_window)} of" in line for line in lines)
