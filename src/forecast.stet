@@ -119,7 +119,6 @@ pub fn Forecast.best_window(self, stay: Int) -> Window? {
   require stay >= 1
 
   claim if @chances() returns chances { window.is_best(chances, @dates.size, stay, result) }
-  claim (result?.reached else 0) == @tracks.count(track => @is_in_window(track, result))
 
   window.best(@chances(), @dates.size, stay)
 }
@@ -134,48 +133,43 @@ fn Forecast.chances(self) -> List<List<Bool>> {
   @tracks.map(track => List.filled_by(@dates.size, day => @is_recoverable(track, day)))
 }
 
-pub fn Forecast.is_in_window(self, track: Track, chosen: Window?) -> Bool {
-  chosen is some(days) and @is_reached(track, days.first, days.last)
-}
-
-fn Forecast.is_reached(self, track: Track, first: Size, last: Size) -> Bool {
-  claim result == any day in 0..@dates.size { first <= day <= last and @is_recoverable(track, day) }
-
-  for day in first..last + 1 {
-    if @is_recoverable(track, day) { return true }
-  }
-
-  false
-}
-
 // Returns a row for each of `years`.
-pub fn Forecast.year_counts(self, chosen: Window?) -> List<YearCounts> {
+pub fn Forecast.year_counts(self, best: Window?) -> List<YearCounts> {
   require @years.size >= 1, @dates.size >= 1
 
   // The rows add up to the report's own counts.
-  spec end = @dates.size - 1
   claim result.size == @years.size
   claim result.sum(row => row.trials) == @tracks.size
-  claim result.sum(row => row.grounded) == @counts(end).grounded
-  claim result.sum(row => row.outside) == @counts(end).outside
-  claim result.sum(row => row.in_window) == @tracks.count(track => @is_in_window(track, chosen))
-  claim result.sum(row => row.any_day) == @tracks.count(track => @is_reached(track, 0, end))
+  claim result.sum(row => row.grounded) == @counts(@dates.size - 1).grounded
+  claim result.sum(row => row.outside) == @counts(@dates.size - 1).outside
+  claim if @chances() returns chances {
+    result.sum(row => row.in_window)
+      == if best is some(days) { window.reached(chances, days.first, days.last) } else { 0 }
+  }
 
   // No row counts more trials than it has, or more in the window than on any day.
   claim every row in result {
     row.grounded + row.outside <= row.trials and row.in_window <= row.any_day <= row.trials
   }
 
-  last = @dates.size - 1
+  (last, chances) = (@dates.size - 1, @chances())
   empty = YearCounts { trials: 0, grounded: 0, outside: 0, in_window: 0, any_day: 0 }
   var rows = List.filled(@years.size, empty)
   for trial, track in @tracks {
+    invariant rows.sum(each => each.grounded)
+      == @tracks[..trial].count(done => done.state(last) is :grounded(_))
+    invariant rows.sum(each => each.outside)
+      == @tracks[..trial].count(done => done.state(last) is :outside)
+
     edit row = rows[turn_of(trial, @years)]
     row.trials += 1
     if track.state(last) is :grounded(_) { row.grounded += 1 }
     if track.state(last) is :outside { row.outside += 1 }
-    if @is_in_window(track, chosen) { row.in_window += 1 }
-    if @is_reached(track, 0, last) { row.any_day += 1 }
+    if best is some(days) and chances[trial][days.first..=days.last].has(true) {
+      row.in_window += 1
+    }
+
+    if chances[trial].has(true) { row.any_day += 1 }
   }
 
   rows

@@ -31,6 +31,10 @@ pub fn handover(winds: Field?, launched: Moment) -> Moment {
 
 // Returns the years that last until `last_noon`, earliest first.
 pub fn years(files: [PastFile], handover: Moment, last_noon: Moment) -> List<PastYear> {
+  claim if succeeds {
+    every year in result { year.handover == handover }
+  }
+
   var found = List<PastYear>(), file_names = Map<Int, Text>()
   for file in files {
     for year in file.years(handover, last_noon) {
@@ -47,6 +51,10 @@ pub fn years(files: [PastFile], handover: Moment, last_noon: Moment) -> List<Pas
 }
 
 fn PastFile.years(self, handover: Moment, last_noon: Moment) -> List<PastYear> {
+  claim if succeeds {
+    every year in result { year.handover == handover }
+  }
+
   (some(start), some(end)) = (@winds.start(), @winds.end())
     else fail Problem { message: "{@name}: past winds need times, and these are steady" }
   var found = List<PastYear>()

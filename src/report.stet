@@ -99,7 +99,8 @@ fn recovery(forecast: Forecast, coast: Coast, best: Window?) -> Text {
 
     """
   leaving = forecast.tracks.count(track => {
-    track.state(forecast.dates.size - 1) is :outside and forecast.is_in_window(track, best)
+    track.state(forecast.dates.size - 1) is :outside
+      and days.any(each_day => forecast.is_recoverable(track, each_day))
   })
 
   if leaving > 0 {

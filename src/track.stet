@@ -147,11 +147,13 @@ pub spec fn World.is_at_sea_with_data(self, place: Point, moment: Moment, year: 
 
 spec fn World.has_data(self, place: Point, moment: Moment, year: PastYear?) -> Bool {
   @currents.velocity(place, moment) is not none
-    and if year is some(own) and (@winds is none or moment > own.handover) {
-      own.winds.velocity(place, own.time_of(moment)) is not none
-    } else {
-      @winds?.velocity(place, moment) is not none
-    }
+    and if year is some(own)
+        and moment >= own.handover
+        and (@winds is none or moment > own.handover) {
+          own.winds.velocity(place, own.time_of(moment)) is not none
+        } else {
+          @winds?.velocity(place, moment) is not none
+        }
 }
 
 spec fn World.is_sounding(self, at: Sounding, year: PastYear?) -> Bool {
@@ -167,7 +169,12 @@ fn World.year_in_use(self, moment: Moment, year: PastYear?) -> PastYear? {
 // A step that has the handover inside it is taken in two parts. It's still one step, since each
 // draws random numbers for the trial's errors, which have to be the same as without past winds.
 fn World.step(self, trial: Trial, from: Sounding, span: Duration, year: PastYear?) -> Step {
-  proved require span > 0s and @is_sounding(from, year)
+  proved require from.moment < from.moment + span and @is_sounding(from, year)
+
+  // Up to the handover, a step is the same with a past year as without.
+  claim if from.moment + span <= (year?.handover else (from.moment + span)) {
+    identical(result, @drift(trial, from, span, span, none))
+  }
 
   // Each part is on one side of the handover, and has only that side's winds.
   claim before World.drift(_, _, start, planned, lasting, used) {
