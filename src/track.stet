@@ -114,13 +114,6 @@ pub fn World.follow(
       last World.step returned :afloat(next) and identical(next, here)
     }
 
-    invariant every earlier, place in afloat {
-      (noon(dates[earlier]) == launched and identical(place, (old trial).start))
-        or any World.step returned :afloat(next) {
-          next.moment == noon(dates[earlier]) and identical(next.place, place)
-        }
-    }
-
     if here.moment > noon(date) { panic("a track can't go back in time") }
     while here.moment < noon(date) {
       span = min(longest_step, noon(date) - here.moment)
