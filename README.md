@@ -119,8 +119,8 @@ lower `position_error_km`.
 **Winds** at 10 m and **currents** under the ice are CSV with the columns `time,lat,lon,east,north`.
 Speeds are in m/s, *toward* the east and the north. A file with no `time` column is steady. There has
 to be a row for every time, latitude and longitude, in any order. Where there's no data, leave the
-speeds empty or write NaN. A trial is outside the data once it's beyond either grid's edges or times,
-or in a cell with a blank corner, however briefly.
+speeds empty or write NaN. A trial is outside the data once it's beyond the edges or times of a grid
+that's in use, or in a cell with a blank corner, however briefly.
 
 Files from the archives may call those columns `valid_time`, `latitude` and `longitude`, with `u10` and
 `v10` for winds, or `uo` and `vo` for currents. Where a file has both names for a column, the archives' is
@@ -162,16 +162,22 @@ has been compared with a real buoy's track.
   being blended. Which corners had a number in the file, and the rule for a cell's sides, are only tested.
 - Each track in the forecast is a chain of steps of at most an hour, from the time of the fix. Each
   starts where and when the last one ended, and each day's place is where they had got to by noon.
+- A step that has the handover inside it is taken in two parts, which meet exactly there, and what follows
+  holds of each. The winds up to the handover are only those of `--winds`, and after it only those of the
+  one year that the trial was dealt. A step that ends by the handover is the same as without past winds,
+  and none follows a step or a part that ended the track.
 - No step jumps, at the pole, the date line or anywhere else: its ends are no farther apart than its
   velocity takes it, with up to 10 m allowed for rounding. That's for steps of up to 1,000 km, from
   a place that's on the globe's surface, where each step is proved to leave it.
 - A step leaves a trial afloat only if every moment of it was searched, in a box of latitudes and
   longitudes where no coast was found and both grids have a velocity throughout.
-- A track ends early only if its start or a noon's place is on land, if its start or a step's middle
-  or end has no data, or if the search finds a coast or a lack of data in the box around one
-  millisecond of a step. It ends at the first that the search finds.
+- A track ends early only if its start or a noon's place is on land, if its start, its place at the
+  handover or a step's middle or end has no data, or if the search finds a coast or a lack of data in the
+  box around one millisecond of a step. It ends at the first that the search finds.
 - No run of days that the ship could stay reaches more trials than the chosen window, and there's no
   window only if no trial is ever recoverable.
+- The years' rows add up to the number of trials, to the last day's grounded and outside, and to the number
+  that the window reaches.
 - A day's circles hold at least their share of its drifting trials, and the window's circle its
   share of those in reach. Each is the smallest about its centre that does, to 100 m.
 - The place that the ship is sent to is off the land and in one of its areas for that date, or else is
@@ -193,7 +199,11 @@ also against a separate model with inertia; the trials' scatter; that a seed rep
 files and the options, which includes finding a grid's edges and gaps, and a polygon's inside; that a
 trial starts near the fix; that a track's ending is labelled rightly as grounded or outside; ties
 between windows; that a circle's mean is worked out rightly; and that the printed report is true of the tracks.
+With past winds, these are only tested too: finding the years, and the past moment that stands for a real
+one; dealing in turn; that each row counts its own year's trials; that a trial's errors stay the same; and
+that the whole track up to the handover does, including the last part of a step.
 
 On four cores, a year of six-hourly winds at 1° (a 500 MB file) and a coast with a million corners
 take 6 s and 1.8 GB for 1,000 trials, and 24 s for 20,000.
+Past files are all held at once, and each of that size adds about 7 s and 0.3 GB.
 Each trial keeps about 50 bytes a day, and a run that memory can't hold stops with exit code 102.
