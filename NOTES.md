@@ -1,15 +1,17 @@
 # Notes
 
 ## Open questions
-- **Should one file be able to hold just the same season of several years?** Archives offer that, but
-  its times skip, so it's refused like any grid with rows dropped. Each season needs its own file.
+- **Should the chart's track have extra positions where it passes close to the pole?** It has none, so a
+  program that draws each day's stretch straight in longitude and latitude bends it round the pole, by
+  about 10 km in README.md's example. One that joins the centres on a polar map doesn't.
 
 ## Rules that must always hold
 1. Every trial is drifting, grounded or outside the data, and each day those counts total the
    number launched.
 2. Once a track has left the data, however briefly, it never counts as recoverable, even if it would
    have come back.
-3. Crossing the date line or the pole never makes a track jump.
+3. Crossing the date line or the pole never makes a track jump. That includes the chart's, which never
+   goes the long way round the globe.
 4. No track passes through land, however thin, and a grounded trial stays grounded. No track ends
    until it meets land or a lack of data.
 5. A trial is only recoverable where and when the ship can go, and no other window reaches more trials.
@@ -23,6 +25,8 @@
    grounded or outside.
 10. With past winds, every trial has exactly one year, and the years' rows add up to the report's trials,
     grounded, outside and window counts.
+11. The chart shows the same forecast as the report: each point has the figures of its day's row, and the
+    track passes through every day's centre, in order.
 
 ## Other rules
 - A trial counts as recoverable on the days before it leaves the data, and never afterward. The report
@@ -41,6 +45,7 @@
   past year, but the years are still found, dealt and listed.
 - A year that's left out of one file, as too short, doesn't clash with the same year in another.
 - A past year needn't be before the fix's.
+- A file that holds just the same season of several years is refused, like any grid with rows dropped.
 - A grid's time with no zone has to be in one of the archives' two forms exactly, so `2015-08-01T06:00:00`
   is refused. The buoy's time always needs its zone.
 - A trial that starts on land is grounded, even if only its position error put it there, and one that
@@ -72,3 +77,7 @@
 - A place on a polygon's border is in it. Its sides aren't a border, or a coast, where they meet each
   other at -180 and 180, or lie along a pole.
 - Only none of the trials is printed as 0.0%, and only all of them as 100.0%.
+- The chart's track is cut between two centres whose longitudes differ by over 180°, at the latitude where
+  the great circle between them meets the date line.
+- A centre on the date line is at -180.000 in its point, as in the table. In the track it's at 180.000 if
+  the track comes to it from a positive longitude, or if it's the first centre and the second has one.
