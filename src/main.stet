@@ -4,6 +4,7 @@ import io
 import json
 import system
 import ./buoy { Buoy }
+import ./chart
 import ./coast { Coast }
 import ./field { Field }
 import ./forecast { Forecast }
@@ -29,6 +30,7 @@ data Options {
   window: Count = 3,           // the most days that the ship can spend searching
   trials: Count = 1000,        // how many drifts to launch
   seed: Int = 1,               // the same seed gives the same forecast
+  chart: Bool,                 // print the track as GeoJSON, in place of the report
 }
 
 Options is cli.Cli
@@ -100,6 +102,8 @@ fn run(options: Options) -> Text uses files.read {
   years = load_years(options, winds, buoy.time.moment(), noon(dates[dates.size - 1]))
   world = World { winds, currents, coast }
   forecast = Forecast.launch(world, buoy, ship, dates, options.trials, options.seed, years)
+  if options.chart { return chart.write(forecast) }
+
   trials = options.trials.with_noun("trial", "trials")
   "{trials} from lat {buoy.lat}, lon {buoy.lon} at {buoy.time}, with seed {options.seed}.\n"
     + report.write(forecast, world.coast, options.window)
