@@ -50,9 +50,34 @@ metres over a border. The daily table's centres are plain means, and may be anyw
 | `--window N` | 3 | the most days that the ship can spend searching |
 | `--trials N` | 1000 | how many drifts to launch |
 | `--seed N` | 1 | the same seed gives the same forecast |
+| `--chart` | off | print the track as GeoJSON, in place of the report |
 
 It exits with 0 after a forecast, even one with no window, with 2 for input that it can't use, and
 with 3 if its output was lost.
+
+## On a chart
+To see the track beside the coast and the ship's areas, save it as GeoJSON and open that in a mapping
+program. `--chart` works with every other option.
+
+    tmp/main --buoy example/buoy.json --winds example/winds.csv --currents example/currents.csv \
+      --coast example/coast.geojson --ship example/ship.geojson --chart > track.geojson
+
+The first feature is a line named `track`, through the daily table's centres, if there are at least two.
+Then each day that has a drifting trial has a point, with its row's figures. Longitude comes first:
+
+```text
+{"type":"FeatureCollection","features":[
+...
+{"type":"Feature","properties":{"date":"2027-08-01","km_50":1.7,"km_90":3.1,"drifting":1000},"geometry":{"type":"Point","coordinates":[178.300,89.650]}},
+...
+{"type":"Feature","properties":{"date":"2027-09-05","km_50":82.6,"km_90":157.9,"drifting":995},"geometry":{"type":"Point","coordinates":[-7.106,83.696]}}
+]}
+```
+
+The track is a LineString, unless it crosses the date line. Then it's a MultiLineString whose parts meet at
+180 and -180, as standard GeoJSON asks, so that it isn't drawn the long way round the globe. Close to the
+pole, a day's drift may span up to 180° of longitude, so a polar map shows it best. The track joins means,
+and isn't any one trial's, so it may cross land that the trials go round.
 
 ## Past the end of the wind forecast
 A wind forecast lasts about two weeks. To look further ahead, let the trials go on through the winds of

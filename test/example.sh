@@ -27,9 +27,12 @@ check_quoted 1 first
 forecast --winds "$example/winds.csv" --seed 2 > other
 test "$(tail -n +2 first)" != "$(tail -n +2 other)"
 
+forecast --winds "$example/winds.csv" --chart > track.geojson
+check_quoted 2 track.geojson
+
 forecast --winds "$example/forecast.csv" --days 36 --past-winds "$example/2015.csv" \
   --past-winds "$example/2016.csv" --past-winds "$example/2017.csv" > past
-check_quoted 2 past
+check_quoted 3 past
 
 # The 15 days before the handover are as they were.
 test "$(grep '^2027' first | head -n 15)" = "$(grep '^2027' past | head -n 15)"

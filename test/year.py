@@ -2,7 +2,7 @@
 """Runs the built program, $PROGRAM, at full size, and checks the rules on what it prints.
 
 That's 5,000 trials for a year, on 700,000 rows of wind and a coast with 200,000 corners. Then it's
-the same with 15 days of those winds, and two past years.
+the same with 15 days of those winds, and two past years, as a report and as a chart.
 """
 import json
 import os
@@ -33,11 +33,15 @@ write_features("ship", [ragged_oval(68, 0, 8, 1000, **{"from": "2027-08-01", "to
 Path("buoy").write_text('{"time": "2027-08-01T06:00:00Z", "lat": 76, "lon": 179}')
 
 
+def run(options):
+    arguments = f"--buoy buoy {options} --currents currents.csv --coast coast --ship ship"
+    command = [os.environ["PROGRAM"], *arguments.split(), "--trials", str(TRIALS), "--window", "30"]
+    return subprocess.check_output(command, text=True)
+
+
 def forecast(winds):
     """Returns the report's lines, and each day's four counts."""
-    arguments = f"--buoy buoy {winds} --currents currents.csv --coast coast --ship ship"
-    command = [os.environ["PROGRAM"], *arguments.split(), "--trials", str(TRIALS), "--window", "30"]
-    report = subprocess.check_output(command, text=True)
+    report = run(winds)
     lines = report.splitlines()
     days = [list(map(int, line.split()[5:])) for line in lines if line.startswith("202")]
 
@@ -54,10 +58,30 @@ def forecast(winds):
 
 
 plain, _ = forecast("--winds winds.csv")
-lines, days = forecast("--winds forecast.csv --past-winds 2016.csv --past-winds 2015.csv --days 365")
+past_winds = "--winds forecast.csv --past-winds 2016.csv --past-winds 2015.csv --days 365"
+lines, days = forecast(past_winds)
 assert [line.split() for line in lines[5:20]] == [line.split() for line in plain[4:19]]
 
 years, trials, grounded, outside, in_window, _ = zip(*(map(int, line.split()) for line in lines[-2:]))
 assert years == (2015, 2016)
 assert [sum(trials), sum(grounded), sum(outside)] == [TRIALS, *days[-1][1:3]]
 assert any("at least one day" in line and f"({sum(in_window)} of" in line for line in lines)
+
+# The chart's numbers are read as text, to compare them with the table's.
+track, *points = json.loads(run(f"{past_winds} --chart"), parse_float=str, parse_int=str)["features"]
+rows = [line.split() for line in lines if line.startswith("202")]
+assert [(point["properties"], point["geometry"]["coordinates"]) for point in points] == [
+    ({"date": date, "km_50": km_50, "km_90": km_90, "drifting": drifting}, [lon, lat])
+    for date, lat, lon, km_50, km_90, drifting, *_ in rows
+    if drifting != "0"
+]
+
+# This buoy crosses the date line. Apart from the cuts, its track is just the centres.
+assert track["geometry"]["type"] == "MultiLineString"
+parts = track["geometry"]["coordinates"]
+assert all(abs(float(a[0]) - float(b[0])) <= 180 for part in parts for a, b in zip(part, part[1:]))
+uncut = parts[0]
+for part in parts[1:]:
+    assert {uncut[-1][0], part[0][0]} == {"180.000", "-180.000"} and uncut[-1][1] == part[0][1]
+    uncut = uncut[:-1] + part[1:]
+assert uncut == [point["geometry"]["coordinates"] for point in points]
