@@ -207,6 +207,11 @@ has been compared with a real buoy's track.
   share of those in reach. Each is the smallest about its centre that does, to 100 m.
 - The place that the ship is sent to is off the land and in one of its areas for that date, or else is
   a recoverable trial's place that day, rounded. That rounding moves it under 80 m is only tested.
+- A day is given a point for the chart exactly when a trial is drifting, with that day's date, radii and
+  count of drifting trials.
+- The line that's laid through the chart's centres never spans over 180° of longitude in one stretch. Off
+  the date line, it has each of those centres in order, and nothing else. It isn't cut if it keeps clear of
+  the date line.
 
 The compiler also checks that a forecast can't use the clock, the environment or unseeded random
 numbers.
@@ -227,6 +232,9 @@ between windows; that a circle's mean is worked out rightly; and that the printe
 With past winds, these are only tested too: finding the years, and the past moment that stands for a real
 one; dealing in turn; that each row counts its own year's trials; that a trial's errors stay the same; and
 that the whole track up to the handover does, including the last part of a step.
+On the chart, these are only tested: gathering the days' points in date order, and passing their centres to
+the line; where it's cut, and that it has the centres that lie on the date line; and that the printed text is
+GeoJSON, with the same digits as the daily table.
 
 On four cores, a year of six-hourly winds at 1° (a 500 MB file) and a coast with a million corners
 take 6 s and 1.8 GB for 1,000 trials, and 24 s for 20,000.

@@ -28,6 +28,17 @@ pub fn write(forecast: Forecast) -> Text {
 fn mark_on(forecast: Forecast, day: Size) -> Mark? {
   require day < forecast.dates.size
 
+  // A day has a point exactly when a trial is drifting, and its figures are those of its row.
+  claim (result is none) == forecast.tracks.all(track => track.state(day) is not :drifting(_))
+  claim if result is some(mark) {
+    forecast.search_region(day) is some(region)
+      and mark.centre == Vertex.at(region.centre)
+      and mark.figures.date == forecast.dates[day]
+      and mark.figures.km_50 == Kilometres.units(region.radius_50)
+      and mark.figures.km_90 == Kilometres.units(region.radius_90)
+      and mark.figures.drifting == forecast.counts(day).drifting
+  }
+
   region = try forecast.search_region(day)
   figures = Figures {
     date: forecast.dates[day],

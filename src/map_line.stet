@@ -25,8 +25,23 @@ fn Vertex.is_on_edge(self) -> Bool { @lon == 180 or @lon == -180 }
 pub fn through(stops: [Vertex]) -> List<List<Vertex>> {
   require stops.size >= 2
 
+  // Each part is a line, and none of it is drawn the long way round the globe.
+  claim every line in result { line.size >= 2 and has_no_jump(line) }
+
+  // Off the date line, it has every stop in order, and nothing else.
+  claim result.flat_map(line => off_date_line(line)) == off_date_line(stops)
+
+  // A line that keeps clear of the date line is just its stops.
+  claim if is_clear_of_date_line(stops) { result.size == 1 and result[0] == stops }
+
   var parts = List<List<Vertex>>(), current: List<Vertex> = [stops[0]]
   for i in 1..stops.size {
+    invariant every line in parts { line.size >= 2 and has_no_jump(line) }
+    invariant current.size >= min(i, 2) and has_no_jump(current)
+    invariant parts.flat_map(line => off_date_line(line)) + off_date_line(current)
+      == off_date_line(stops[..i])
+    invariant if is_clear_of_date_line(stops) { parts.is_empty() and current == stops[..i] }
+
     from = current[current.size - 1]
     near_edge: Degrees = if from.lon > 0 { 180 } else { -180 }
 
@@ -53,4 +68,16 @@ fn crossing_latitude(from: Point, to: Point) -> Degrees {
   crossing = Point.toward(from.up * to.up.y.abs() + to.up * from.up.y.abs())
     else panic("the places aren't on opposite meridians")
   degrees(crossing.lat)
+}
+
+spec fn has_no_jump(line: [Vertex]) -> Bool {
+  every i in 1..line.size { -180 <= line[i].lon - line[i - 1].lon <= 180 }
+}
+
+spec fn is_clear_of_date_line(line: [Vertex]) -> Bool {
+  has_no_jump(line) and every vertex in line { -180 < vertex.lon < 180 }
+}
+
+spec fn off_date_line(line: [Vertex]) -> List<Vertex> {
+  line.filter(vertex => -180 < vertex.lon < 180)
 }
