@@ -176,65 +176,70 @@ The percentages are shares of the trials, and only as good as the errors that yo
 has been compared with a real buoy's track.
 
 ## How sure it is
-**Proved,** for every run that finishes:
-- Each day's counts of drifting, grounded and outside are those of the tracks, and total the number
-  launched.
-- A trial is recoverable exactly when it's drifting and one of the ship's areas has both its place
-  and that date. From the day that it's grounded or outside the data, it never is.
-- A trial is drifting only at a noon and a place that's off the land, and for which both grids give
-  a velocity. The program looks both up at each noon. A trial that starts on land is grounded.
-- A grid gives no velocity inside a cell unless one of its corners has a number, at both of the times
-  being blended. Which corners had a number in the file, and the rule for a cell's sides, are only tested.
-- Each track in the forecast is a chain of steps of at most an hour, from the time of the fix. Each
-  starts where and when the last one ended, and each day's place is where they had got to by noon.
-- A step that has the handover inside it is taken in two parts, which meet exactly there, and what follows
-  holds of each. The winds up to the handover are only those of `--winds`, and after it only those of the
-  one year that the trial was dealt. A step that ends by the handover is the same as without past winds,
-  and none follows a step or a part that ended the track.
-- No step jumps, at the pole, the date line or anywhere else: its ends are no farther apart than its
-  velocity takes it, with up to 10 m allowed for rounding. That's for steps of up to 1,000 km, from
-  a place that's on the globe's surface, where each step is proved to leave it.
-- A step leaves a trial afloat only if every moment of it was searched, in a box of latitudes and
-  longitudes where no coast was found and both grids have a velocity throughout.
-- A track ends early only if its start or a noon's place is on land, if its start, its place at the
-  handover or a step's middle or end has no data, or if the search finds a coast or a lack of data in the
-  box around one millisecond of a step. It ends at the first that the search finds.
-- No run of days that the ship could stay reaches more trials than the chosen window, and there's no
-  window only if no trial is ever recoverable.
+The rules below are **proved** for every run that finishes. They rest on some things that are only tested,
+which are listed after them.
+
+The counts:
+- Each day's counts of drifting, grounded and outside are those of the tracks, and total the number launched.
+- A trial is recoverable exactly when it's drifting and one of the ship's areas has both its place and that
+  date. From the day that it's grounded or outside the data, it never is.
+- A trial counts as drifting only if its place at noon is off the land and has both a wind and a current.
+  That's looked up at each noon. A trial that starts on land is grounded.
+- A grid gives no velocity inside a cell unless one of its corners has a number, at both of the times being blended.
+
+The tracks:
+- A track is an unbroken chain of steps from the time of the fix, each of at most an hour. Each day's place is
+  where they had got to by noon.
+- No step jumps, even at the pole or the date line: it goes no farther than its velocity takes it, with 10 m
+  allowed for rounding. That's for steps of up to 1,000 km.
+- A trial stays afloat only if the whole of its step was searched, and no coast or lack of data was found.
+- A track ends early only where land or a lack of data was found, and within a step at the first that the search
+  finds. The search narrows it down to a millisecond's drift.
+
+The window and the circles:
+- No run of days that the ship could stay reaches more trials than the chosen window. There's no window only
+  if no trial is ever recoverable.
+- A day's circles hold at least their share of its drifting trials. The window's circle holds its share of those
+  that are recoverable on the best day, which may be fewer than the window reaches. Each is the smallest about
+  its centre that does, to 100 m.
+- The ship is sent to a place that's off the land and in one of its areas for that date, or else to a
+  recoverable trial's place that day, rounded.
+
+Past winds:
+- A step that has the handover inside it is split exactly there, and the rules for steps hold of both parts.
+- A trial asks for the winds of `--winds` up to the handover, and for those of its one past year afterward. That
+  it's given just those winds is only tested.
+- A step that ends by the handover is the same as without past winds, and a track that has ended never goes on.
 - The years' rows add up to the number of trials, to the last day's grounded and outside, and to the number
   that the window reaches.
-- A day's circles hold at least their share of its drifting trials, and the window's circle its
-  share of those in reach. Each is the smallest about its centre that does, to 100 m.
-- The place that the ship is sent to is off the land and in one of its areas for that date, or else is
-  a recoverable trial's place that day, rounded. That rounding moves it under 80 m is only tested.
-- A day is given a point for the chart exactly when a trial is drifting, with that day's date, radii and
-  count of drifting trials.
-- The line that's laid through the chart's centres never spans over 180° of longitude in one stretch. Off
-  the date line, it has each of those centres in order, and nothing else. It isn't cut if it keeps clear of
-  the date line.
 
-The compiler also checks that a forecast can't use the clock, the environment or unseeded random
-numbers.
+The chart:
+- A day is given a point exactly when a trial is drifting, with that day's date, radii and count of drifting trials.
+- No stretch of the track spans over 180° of longitude. Off the date line, the track has the centres that it's
+  given, in order, and nothing else. It isn't cut if it keeps clear of the date line.
 
-**Those proofs stop at the geometry,** which is only tested, with generated inputs against plain
-searches and known figures: that a box holds its part of a step; that the polygon searches find the
-right land, coast or ship's area; that a grid turns a box down only if it does lack data; that a
-place's latitude and longitude match its position in space, and that a track starts on the surface;
-and the distance formula. So "no track passes through land or a blank" is proved only as far as the
-boxes and the coast search are right.
+The compiler also checks that a forecast can't use the clock, the environment or unseeded random numbers.
 
-**Also only tested:** that a step goes the right way and the whole distance, to a metre over the pole
-and the date line; that a grid's velocities are right, and don't jump there; the balance of forces,
-also against a separate model with inertia; the trials' scatter; that a seed repeats; reading the
-files and the options, which includes finding a grid's edges and gaps, and a polygon's inside; that a
-trial starts near the fix; that a track's ending is labelled rightly as grounded or outside; ties
-between windows; that a circle's mean is worked out rightly; and that the printed report is true of the tracks.
-With past winds, these are only tested too: finding the years, and the past moment that stands for a real
-one; dealing in turn; that each row counts its own year's trials; that a trial's errors stay the same; and
-that the whole track up to the handover does, including the last part of a step.
-On the chart, these are only tested: gathering the days' points in date order, and passing their centres to
-the line; where it's cut, and that it has the centres that lie on the date line; and that the printed text is
-GeoJSON, with the same digits as the daily table.
+**Only tested:**
+- **Where the land, the ship's areas and the data are.** The proofs take the program's word for these. So "no track
+  passes through land or a blank" is proved only as far as they're right:
+  - whether a place is in a polygon, and whether a coast is near a step;
+  - that a grid has no data beyond its edges and times or in a cell with a blank corner, and has data elsewhere;
+  - which corners had a number in the file, and the rule for a cell's sides;
+  - that the box of latitudes and longitudes that's searched holds its part of the step.
+- **Places and distances:** converting latitudes and longitudes, measuring a distance, working out a circle's mean,
+  and that rounding moves a place under 80 m.
+- **The drift itself:** that a trial starts on the surface near the fix; that a grid's velocities are right, and
+  don't jump at the pole or the date line; the balance of forces, also against a separate model with inertia; that a
+  step goes the right way and the whole distance; the trials' scatter; and that a seed repeats.
+- **Reading** the files and the options, which includes finding a grid's edges and gaps.
+- **The report:** that a track's ending is labelled rightly as grounded or outside; ties between windows; choosing
+  the best day; and that what's printed is true of the tracks.
+- **Past winds:** finding the years, and the past moment that stands for a real one; dealing the trials in turn; that
+  each row counts its own year's trials; and that a trial's errors, and its whole track up to the handover, are the
+  same as without past winds.
+- **The chart:** gathering the days' points in date order, and giving their centres to the track; where the track is
+  cut, and that it has the centres that lie on the date line; and that the text is GeoJSON, with the table's digits.
 
 On four cores, a year of six-hourly winds at 1° (a 500 MB file) and a coast with a million corners
 take 6 s and 1.8 GB for 1,000 trials, and 24 s for 20,000.
