@@ -861,3 +861,66 @@ test "input that's refused gives no chart" with scenarios {
     expect refused.exit_code == 2 and run_command("{inputs} --chart") == refused
   })
 }
+
+// A north wind blows for eight days over still, open water.
+fn with_north_wind(scene: fn()) {
+  with_short_forecast(() => {
+    write_exact_buoy("81.0011", "10.0107", "2027-08-01T06")
+    write_winds("winds", [("2027-08-01T00", "2,-9"), ("2027-08-09T00", "2,-9")])
+    scene()
+  })
+}
+
+// Returns a ship's area that has the whole of that wind's drift in it.
+fn open_water(from: Str, to: Str) -> Text {
+  feature("\"from\": \"{from}\", \"to\": \"{to}\"", (0.0, 20.0, 79.0, 82.0))
+}
+
+test "a second coast and a second ship's file add to the first" with scenarios {
+  expected = """
+    3 trials from lat 81.0011, lon 10.0107 at 2027-08-01T06:00:00Z, with seed 1.
+    Past winds take over at 2027-08-02T00:00:00Z.
+    At 12:00 UTC, circles about each centre hold 50% and 90% of the drifting trials.
+
+    date           lat     lon  50% km  90% km  drifting  grounded  outside  recoverable
+    2027-08-01  80.969   9.994     0.1     0.1         3         0        0            0
+    2027-08-02  80.851  10.111     3.8     7.6         3         0        0            3
+    2027-08-03  80.745  10.406    11.5    22.8         3         0        0            3
+    2027-08-04       -       -       -       -         0         3        0            0
+    2027-08-05       -       -       -       -         0         3        0            0
+    2027-08-06       -       -       -       -         0         3        0            0
+
+    Grounding risk by 2027-08-06: 100.0% (3 of 3)
+      Kvitoya   66.7%
+      Victoria  33.3%
+
+    Best recovery window: 2027-08-02 to 2027-08-03
+      In reach on at least one day: 100.0% (3 of 3)
+      Best day: 2027-08-02, with 100.0% (3 of 3)
+      That day, 90% of those are within 7.6 km of lat 80.851, lon 10.111.
+
+    year  trials  grounded  outside  in window  any day
+    2015       2         2        0          2        2
+    2016       1         1        0          1        1
+
+    """
+  with_north_wind(() => {
+    write_winds("winds", [("2027-08-01T00", "2,-9"), ("2027-08-02T00", "2,-9")])
+    write_summer(2015, "2,-10")
+    write_summer(2016, "12,0")
+    write_features("coast", [feature(`"name": "Kvitoya"`, (5.0, 11.0, 80.0, 80.6))])
+    write_features("coast2", [feature(`"name": "Victoria"`, (12.0, 15.0, 80.5, 81.2))])
+    write_features("ship", [open_water("2027-08-03", "2027-08-03")])
+    write_features("ship2", [open_water("2027-08-02", "2027-08-02")])
+    files = "--coast coast2 --ship ship2 --past-winds 2015.csv --past-winds 2016.csv"
+    expect run_command("{inputs} {files} --days 6 --trials 3") == CommandResult { stdout: expected }
+  })
+}
+
+test "a second buoy, winds or currents is refused" with scenarios {
+  with_north_wind(() => {
+    name = each("buoy", "winds", "currents")
+    expect run_command("{inputs} --days 3 --trials 1 --{name}{each(" ", "=")}{name}")
+      == refusal("--{name} can only be given once")
+  })
+}
