@@ -924,3 +924,66 @@ test "a second buoy, winds or currents is refused" with scenarios {
       == refusal("--{name} can only be given once")
   })
 }
+
+// The options come from the help, so that one that's added later is tried too.
+test "a bad file is never passed over for a good one, whatever its option" with scenarios {
+  with_north_wind(() => {
+    write_summer(2015, "2,-10")
+    write_file("bad", "[")
+    good = "{inputs} --past-winds 2015.csv --days 1 --trials 1"
+    expect run_command(good).exit_code == 0
+
+    help = run_command("--help").stdout
+    takes_file = help.lines().filter(line => line.contains(" PATH "))
+    expect takes_file.size >= 6
+    for line in takes_file {
+      option = line.words().list()[0]
+      for command in ["{option} bad {good}", "{good} {option} bad"] {
+        result = run_command(command)
+        expect result.exit_code == 2 and result.stdout.is_empty()
+        blamed = if line.contains("can be repeated") { "bad:" } else { option }
+        expect result.stderr.starts_with("buoy-drift: {blamed} ")
+      }
+    }
+  })
+}
+
+type Tenths = Int where 0 <= it <= 4
+
+// A box is `south` tenths of a degree below 81°N, in the way of the north wind's drift.
+data Patch { south: Tenths, is_wide: Bool, day: Tenths, begins_file: Bool }
+
+type Patches = List<Patch> where it.size <= 4
+
+// Writes the patches to one file, and also deals them in order to several. Returns the options for
+// those. A land is named for its place in the list, so that the report shows which came first.
+fn write_patches(option: Str, patches: [Patch], properties: fn(Int, Patch) -> Text) -> Text {
+  var files: List<List<Text>> = [[]]
+  for i, patch in patches {
+    if patch.begins_file { files.push([]) }
+    south = 80.9 - F64(patch.south) / 10.0
+    sides = (if patch.is_wide { 5.0 } else { 9.9 }, 15.0, south, south + 0.1)
+    files[files.size - 1].push(feature(properties(i, patch), sides))
+  }
+
+  write_features(option, files.flat_map(features => features))
+  for i, features in files { write_features("{option}{i}", features) }
+  List.filled_by(files.size, i => "--{option} {option}{i}").join(" ")
+}
+
+test "several coasts and ship's files give the answer of one with all their features" (
+  lands: Patches,
+  areas: Patches,
+) with scenarios {
+  with_north_wind(() => {
+    write_file("buoy", `{"time": "2027-08-01T06:00:00Z", "lat": 81.05, "lon": 10}`)
+    coasts = write_patches("coast", lands, (i, _) => "\"name\": \"Land {i}\"")
+    ships = write_patches("ship", areas, (_, patch) => {
+      "\"from\": \"2027-08-0{1 + patch.day}\", \"to\": \"2027-08-0{2 + patch.day}\""
+    })
+
+    rest = "--buoy buoy --winds winds --currents currents --days 4 --trials 3"
+    whole = run_command("{rest} --coast coast --ship ship")
+    expect whole.exit_code == 0 and run_command("{rest} {coasts} {ships}") == whole
+  })
+}
