@@ -27,8 +27,10 @@
     grounded, outside and window counts.
 11. The chart shows the same forecast as the report: each point has the figures of its day's row, and the
     track passes through every day's centre, in order.
+12. No file that's given is silently replaced by another.
 
 ## Other rules
+- If `--days`, `--window`, `--trials` or `--seed` is given twice, the last one counts.
 - A trial counts as recoverable on the days before it leaves the data, and never afterward. The report
   says how many of the window's trials leave later.
 - A grounded buoy isn't recoverable, even inside the ship's area.

@@ -52,6 +52,9 @@ metres over a border. The daily table's centres are plain means, and may be anyw
 | `--seed N` | 1 | the same seed gives the same forecast |
 | `--chart` | off | print the track as GeoJSON, in place of the report |
 
+`--coast` and `--ship` may each be repeated, and the answer is that of one file with all their features, in
+the order given. A second `--buoy`, `--winds` or `--currents` is refused.
+
 It exits with 0 after a forecast, even one with no window, with 2 for input that it can't use, and
 with 3 if its output was lost.
 

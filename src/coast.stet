@@ -17,10 +17,10 @@ pub fn Coast.new(lands: [Land]) -> Coast {
   }
 }
 
-pub fn Coast.parse(source: [u8]) -> Coast {
-  Coast(geojson.read_features(source, (properties, polygons) => {
+pub fn Land.parse_all(source: [u8]) -> List<Land> {
+  geojson.read_features(source, (properties, polygons) => {
     Land { name: properties.at("name").as_text() else "unnamed land", polygons }
-  }))
+  })
 }
 
 pub fn Coast.name(self, shore: Int) -> Str { @names[shore] }

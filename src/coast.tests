@@ -6,18 +6,18 @@ fn collection(geometry: Str) -> Text {
 }
 
 fn refusal(source: Str) -> Text {
-  _ = Coast.parse(source) catch error { return "{error}" }
+  _ = Land.parse_all(source) catch error { return "{error}" }
   "accepted"
 }
 
 test "each polygon has its feature's name" {
-  coast = Coast.parse(`
+  coast = Coast(Land.parse_all(`
     {"type": "FeatureCollection", "features": [
       {"type": "Feature", "properties": {"name": "Twins"}, "geometry": {"type": "MultiPolygon",
         "coordinates": [[[[0, 80], [2, 80], [1, 82], [0, 80]]], [[[4, 80], [6, 80], [5, 82]]]]}},
       {"type": "Feature", "properties": null, "geometry": {"type": "Polygon",
         "coordinates": [[[8, 80, 0], [10, 80, 0], [9, 82, 0]]]}}]}
-    `)
+    `))
   names = [1.0, 3.0, 5.0, 9.0].map(lon => {
     if coast.shore_at(Point.at(81.0, lon)) is some(shore) { "{coast.name(shore)}" } else { "sea" }
   })

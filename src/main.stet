@@ -5,7 +5,7 @@ import json
 import system
 import ./buoy { Buoy }
 import ./chart
-import ./coast { Coast }
+import ./coast { Coast, Land }
 import ./field { Field }
 import ./forecast { Forecast }
 import ./grid_file
@@ -13,10 +13,11 @@ import ./past { PastFile, PastYear }
 import ./problem { Problem }
 import ./report
 import ./schedule
-import ./ship { Ship }
+import ./ship { Ship, Zone }
 import ./track { World, noon }
 
 type Count = Int where it >= 1
+type Files = List<cli.File> where it.size >= 1
 
 // Forecasts where an ice buoy will drift, and where and when a ship could recover it.
 data Options {
@@ -24,8 +25,8 @@ data Options {
   winds: cli.File?,            // a grid of winds at 10 m, as CSV
   past_winds: List<cli.File>,  // a grid of past years' winds, for after --winds ends
   currents: cli.File,          // a grid of currents under the ice, as CSV
-  coast: cli.File,             // polygons of land, as GeoJSON
-  ship: cli.File,              // polygons that the ship can reach and their dates, as GeoJSON
+  coast: Files,                // polygons of land, as GeoJSON
+  ship: Files,                 // polygons that the ship can reach and their dates, as GeoJSON
   days: Count?,                // how many days to forecast, if not until the grids end
   window: Count = 3,           // the most days that the ship can spend searching
   trials: Count = 1000,        // how many drifts to launch
@@ -34,6 +35,16 @@ data Options {
 }
 
 Options is cli.Cli
+
+// An option that isn't a list would keep only its last file. The library's `reject_repeats` would
+// also refuse a second --days or --seed, which may override the first.
+fn refuse_second_files() {
+  for option in ["--buoy", "--winds", "--currents"] {
+    if Env.args().count(arg => arg.cut('=').0 == option) > 1 {
+      fail Problem { message: "{option} can only be given once" }
+    }
+  }
+}
 
 // Reads a file and parses it, and names the file in any failure.
 fn load<T: Owned>(file: cli.File, parse: fn(Str) -> T fails Problem | json.Error) -> T {
@@ -88,8 +99,8 @@ fn run(options: Options) -> Text uses files.read {
   }
 
   buoy = load(options.buoy, text => Buoy.parse(text))
-  ship = load(options.ship, text => Ship.parse(text))
-  coast = load(options.coast, text => Coast.parse(text))
+  ship = Ship { zones: options.ship.flat_map(file => load(file, text => Zone.parse_all(text))) }
+  coast = Coast(options.coast.flat_map(file => load(file, text => Land.parse_all(text))))
   winds = if options.winds is some(file) { load_winds(file) } else { none }
   currents = load(options.currents, text => {
     var samples = grid_file.parse(text, :current)
@@ -115,6 +126,7 @@ fn report_error(exit_code: u8, message: Str) -> u8 {
 
 fn main() -> u8 {
   options = cli.read<Options>("buoy-drift") catch e { return cli.report(e) }
+  refuse_second_files() catch problem { return report_error(2, problem.message) }
   output = run(options) catch problem { return report_error(2, problem.message) }
   io.with_stdout(print => print(output)) catch e {
     return report_error(3, "the output is incomplete: {e.text()}")

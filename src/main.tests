@@ -925,6 +925,23 @@ test "a second buoy, winds or currents is refused" with scenarios {
   })
 }
 
+test "a second number overrides the first" with scenarios {
+  with_north_wind(() => {
+    last = "--days 2 --trials 2 --window 2 --seed 2"
+    expected = run_command("{inputs} {last}")
+    expect expected.exit_code == 0
+    expect run_command("{inputs} {last.replace("2", "1")} {last}") == expected
+  })
+}
+
+test "there has to be a coast and a ship's file" with scenarios {
+  with_north_wind(() => {
+    name = each("coast", "ship")
+    result = run_command(inputs.replace(" --{name} {name}", ""))
+    expect result.exit_code == 2 and result.stderr.contains("--{name} is needed")
+  })
+}
+
 // The options come from the help, so that one that's added later is tried too.
 test "a bad file is never passed over for a good one, whatever its option" with scenarios {
   with_north_wind(() => {

@@ -9,14 +9,12 @@ pub data Zone { from: Date, to: Date, areas: Areas }
 
 pub data Ship { zones: List<Zone> }
 
-pub fn Ship.parse(source: [u8]) -> Ship {
-  zones = geojson.read_features(source, (properties, polygons) => {
+pub fn Zone.parse_all(source: [u8]) -> List<Zone> {
+  geojson.read_features(source, (properties, polygons) => {
     (from, to) = (properties.at("from").decode<Date>(), properties.at("to").decode<Date>())
     if to < from { fail properties.at("to").error("is before its from date") }
     Zone { from, to, areas: Areas(polygons) }
   })
-
-  Ship { zones }
 }
 
 pub fn Ship.can_reach(self, date: Date, place: Point) -> Bool {

@@ -9,8 +9,10 @@ const plan = `
       "geometry": {"type": "Polygon", "coordinates": [[[0, 82], [9, 82], [9, 84], [0, 84]]]}}]}
   `
 
+fn parse(source: Str) -> Ship { Ship { zones: Zone.parse_all(source) } }
+
 test "an area is in reach from its first date to its last, and on no other" {
-  ship = Ship.parse(plan)
+  ship = parse(plan)
   dates = date("2027-07-31").through(date("2027-08-04"))
   expect dates.map(on => ship.can_reach(on, Point.at(81.0, 5.0)))
     == [false, true, true, true, false]
@@ -20,7 +22,7 @@ test "an area is in reach from its first date to its last, and on no other" {
 }
 
 test "every part of an area is in reach, but not a hole in one" {
-  ship = Ship.parse(`
+  ship = parse(`
     {"features": [{"properties": {"from": "2027-08-01", "to": "2027-08-01"},
       "geometry": {"type": "MultiPolygon", "coordinates": [
         [[[0, 80], [9, 80], [9, 82], [0, 82]]],
@@ -35,17 +37,17 @@ test "every part of an area is in reach, but not a hole in one" {
 }
 
 test "an area needs its dates, in order" {
-  expect Ship.parse(plan.replace("08-01", each("08-32", "8-1"))) fails json.Error {
+  expect Zone.parse_all(plan.replace("08-01", each("08-32", "8-1"))) fails json.Error {
     path: "features[0].properties.from",
     ..,
   }
 
-  expect Ship.parse(plan.replace(`"to"`, `"until"`)) fails json.Error {
+  expect Zone.parse_all(plan.replace(`"to"`, `"until"`)) fails json.Error {
     path: "features[0].properties.to",
     ..,
   }
 
-  expect Ship.parse(plan.replace("08-01", "08-04")) fails json.Error {
+  expect Zone.parse_all(plan.replace("08-01", "08-04")) fails json.Error {
     path: "features[0].properties.to",
     ..,
   }
