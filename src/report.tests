@@ -1,3 +1,4 @@
+import time
 import ./areas { Areas }
 import ./coast { Land }
 import ./fixtures { august, box, calm_between, ship_in }
@@ -113,6 +114,38 @@ test "what's printed is true of the tracks" (fates: Fates, stay: Stay) {
   )
   leaving = in_reach.count(((path, is_grounded)) => path.size < 3 and not is_grounded)
   expect if leaving == 0 { lines.size == at + 4 } else { lines[at + 4].has("({leaving}") }
+}
+
+// Days count from 1 August, so the forecast has 0 to 2.
+type ShipDay = Int where -3 <= it <= 5
+
+fn date_of(day: ShipDay) -> time.Date { time.date(august(1)[0].start_of_day() + 24h * day) }
+
+test "the report ends by saying so exactly when the ship's last day isn't in the table" (
+  fates: Fates,
+  visits: List<(ShipDay, ShipDay)>,
+) {
+  isle = box(0.0, 1.0, 70.0, 71.0)
+  zones = visits.map(((a, b)) => {
+    Zone {
+      from: date_of(min(a, b)),
+      to: date_of(max(a, b)),
+      areas: Areas([box(0.0, 20.0, 70.0, 80.5)]),
+    }
+  })
+
+  forecast = Forecast { dates: august(3), tracks: tracks_of(fates), ship: Ship { zones } }
+  lines = write(forecast, Coast([Land { name: "Rock", polygons: [isle] }]), 2).lines()
+  window = lines.find_where(line => line.contains("recovery window")) else panic("it's always told")
+  after = lines[window + 1..].filter(line => not line.starts_with("  ")).join("\n")
+  expect lines.last() == after or after == ""
+  expect after == match visits.map(((a, b)) => max(a, b)).max() {
+    some(day) if day > 2 =>
+      "The forecast ends on 2027-08-03, but the ship's dates go on to 2027-08-0{day + 1}."
+    some(day) if day < 0 =>
+      "The ship's dates end on 2027-07-{32 + day}, before the forecast begins."
+    else => ""
+  }
 }
 
 type YearCount = Int where 1 <= it <= 4
