@@ -1,9 +1,9 @@
 # Notes
 
 ## Open questions
-- **Should the chart's track have extra positions where it passes close to the pole?** It has none, so a
-  program that draws each day's stretch straight in longitude and latitude bends it round the pole, by
-  about 10 km in README.md's example. One that joins the centres on a polar map doesn't.
+- **Should a ship's feature that's an empty MultiPolygon count toward the ship's last date?** It doesn't. It
+  has no area, and with a feature for each polygon it wouldn't be there, so counting it would make the
+  report depend on how the areas are split.
 
 ## Rules that must always hold
 1. Every trial is drifting, grounded or outside the data, and each day those counts total the
@@ -81,5 +81,6 @@
 - Only none of the trials is printed as 0.0%, and only all of them as 100.0%.
 - The chart's track is cut between two centres whose longitudes differ by over 180°, at the latitude where
   the great circle between them meets the date line.
+- The chart's track has no extra positions where it passes close to the pole.
 - A centre on the date line is at -180.000 in its point, as in the table. In the track it's at 180.000 if
   the track comes to it from a positive longitude, or if it's the first centre and the second has one.

@@ -43,6 +43,12 @@ if that, as printed, is off the land and in one of the ship's areas for that dat
 place of the one that's nearest to that mean. Rounding to three decimals may carry it a few tens of
 metres over a border. The daily table's centres are plain means, and may be anywhere.
 
+Only the table's days are searched. If the latest `to` of the ship's areas is after the table's last date, or
+before its first, a line after the window says so:
+
+    The forecast ends on 2027-08-15, but the ship's dates go on to 2027-09-02.
+    The ship's dates end on 2026-09-02, before the forecast begins.
+
 | Option | Default | |
 |-|-|-|
 | `--past-winds FILE` | none | winds for after `--winds` ends, given once for each file |

@@ -77,6 +77,7 @@ test "a buoy drifts down the date line, past the ship and onto an island" with s
       In reach on at least one day: 100.0% (2 of 2)
       Best day: 2027-08-03, with 100.0% (2 of 2)
       That day, 90% of those are within 0.1 km of lat 84.223, lon -180.000.
+    The forecast ends on 2027-08-04, but the ship's dates go on to 2027-08-09.
 
     """
   with_tool(() => {
@@ -189,7 +190,7 @@ const dead_calm = `
 
 // Ten trials lie scattered about 81°N 0°E. The ship's areas and the land only change how many are
 // recoverable, and the last line's circle.
-fn expect_circle(areas: [Text], lands: [Text], recoverable: Int, circle: Str) {
+fn expect_circle(areas: [Text], lands: [Text], recoverable: Int, circle: Str, after: Str = "") {
   write_file(
     "buoy",
     `
@@ -217,7 +218,7 @@ fn expect_circle(areas: [Text], lands: [Text], recoverable: Int, circle: Str) {
       That day, 90% of those are within {circle}.
 
     """
-  expect run_command("{inputs} --days 1 --trials 10") == CommandResult { stdout: expected }
+  expect run_command("{inputs} --days 1 --trials 10") == CommandResult { stdout: expected + after }
 }
 
 test "the ship is sent into a tongue of ice only on a day when it can go there" with scenarios {
@@ -230,7 +231,8 @@ test "the ship is sent into a tongue of ice only on a day when it can go there" 
     expect_circle(sides + [middle], [], 6, "138.6 km of lat 81.057, lon 0.061")
     expect_circle(sides, [], 6, "164.3 km of lat 81.201, lon -2.399")
     next_day = middle.replace("08-01", "08-02")
-    expect_circle(sides + [next_day], [], 6, "164.3 km of lat 81.201, lon -2.399")
+    warning = "The forecast ends on 2027-08-01, but the ship's dates go on to 2027-08-02.\n"
+    expect_circle(sides + [next_day], [], 6, "164.3 km of lat 81.201, lon -2.399", warning)
   })
 }
 
@@ -320,6 +322,7 @@ test "a buoy that starts in a strait with no currents is outside the data" with 
       Their fate is unknown, so the grounding risk could be as high as 100.0%.
 
     No recovery window: no drifting trial comes within the ship's reach.
+    The forecast ends on 2027-08-03, but the ship's dates go on to 2027-08-05.
 
     """
   with_strait(() => {
@@ -340,6 +343,7 @@ test "a buoy that's blown into a strait with no currents leaves the data" with s
         Their fate is unknown, so the grounding risk could be as high as 100.0%.
 
       No recovery window: no drifting trial comes within the ship's reach.
+      The forecast ends on 2027-08-04, but the ship's dates go on to 2027-08-05.
 
       """)
   })
@@ -358,6 +362,7 @@ test "a strait is inside the data if one corner has a number, even 0" with scena
         In reach on at least one day: 100.0% (1 of 1)
         Best day: 2027-08-03, with 100.0% (1 of 1)
         That day, 90% of those are within 0.1 km of lat 80.920, lon 1.000.
+      The forecast ends on 2027-08-04, but the ship's dates go on to 2027-08-05.
 
       """)
   })
@@ -374,6 +379,7 @@ test "a buoy grounds on a shore that's the side of a cell with no currents" with
         Mainland  100.0%
 
       No recovery window: no drifting trial comes within the ship's reach.
+      The forecast ends on 2027-08-04, but the ship's dates go on to 2027-08-05.
 
       """)
   })

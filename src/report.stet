@@ -10,8 +10,9 @@ pub fn write(forecast: Forecast, coast: Coast, stay: Int) -> Text {
   require forecast.dates.size >= 1, forecast.tracks.size >= 1, stay >= 1
 
   window = forecast.best_window(stay)
-  text =
-    [daily_table(forecast), risks(forecast, coast), recovery(forecast, coast, window)].join("\n")
+  text = [daily_table(forecast), risks(forecast, coast), recovery(forecast, coast, window)].join(
+    "\n"
+  ) + dates_warning(forecast)
   year = forecast.years.first() else return text
   handover = time.Timestamp.of(year.handover)
   "Past winds take over at {handover}.\n{text}\n{year_table(forecast, window)}"
@@ -108,6 +109,19 @@ fn recovery(forecast: Forecast, coast: Coast, best: Window?) -> Text {
   }
 
   text
+}
+
+// Says so if the ship's last day wasn't looked at, since the window might then be missed.
+fn dates_warning(forecast: Forecast) -> Text {
+  ship_end = forecast.ship.last_date() else return ""
+  (first, last) = (forecast.dates[0], forecast.dates[forecast.dates.size - 1])
+  if ship_end > last {
+    "The forecast ends on {last}, but the ship's dates go on to {ship_end}.\n"
+  } else if ship_end < first {
+    "The ship's dates end on {ship_end}, before the forecast begins.\n"
+  } else {
+    ""
+  }
 }
 
 fn kilometres(hectometres: Int) -> Text { "{hectometres / 10}.{hectometres % 10}" }

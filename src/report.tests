@@ -1,7 +1,7 @@
 import time
 import ./areas { Areas }
 import ./coast { Land }
-import ./fixtures { august, box, calm_between, ship_in }
+import ./fixtures { august, box, calm_between }
 import ./past { PastYear }
 import ./ship { Ship, Zone }
 import ./sphere { Point, Vector }
@@ -16,8 +16,12 @@ fn report_of(tracks: [Track], stay: Size, take years: List<PastYear> = []) -> Te
   isle = box(0.0, 1.0, 70.0, 71.0)
   coast =
     Coast([Land { name: "Rock", polygons: [isle] }, Land { name: "Twins", polygons: [isle, isle] }])
-  ship = ship_in(box(0.0, 20.0, 70.0, 80.5))
-  write(Forecast { dates: august(3), tracks: copy tracks, ship, years }, coast, stay)
+  dates = august(3)
+  ship = Ship {
+    zones: [Zone { from: dates[0], to: dates[2], areas: Areas([box(0.0, 20.0, 70.0, 80.5)]) }],
+  }
+
+  write(Forecast { dates, tracks: copy tracks, ship, years }, coast, stay)
 }
 
 test "a report has the days, the risks and the window" {

@@ -36,6 +36,15 @@ test "every part of an area is in reach, but not a hole in one" {
   ) == [true, false, true, false, true, false]
 }
 
+test "a feature with no polygons doesn't lengthen the ship's dates" {
+  empty = `
+    {"properties": {"from": "2027-08-09", "to": "2027-08-09"},
+      "geometry": {"type": "MultiPolygon", "coordinates": []}}
+    `
+  expect parse(plan.replace("}}]}", "}}, {empty}]}")).last_date() == date("2027-08-03")
+  expect parse("\{\"features\": [{empty}]}").last_date() is none
+}
+
 test "an area needs its dates, in order" {
   expect Zone.parse_all(plan.replace("08-01", each("08-32", "8-1"))) fails json.Error {
     path: "features[0].properties.from",
