@@ -1094,3 +1094,41 @@ test "the report says if the ship's dates end before the forecast" with scenario
       == CommandResult { stdout: north_wind_start + rest }
   })
 }
+
+// Writes the north wind for these days of August.
+fn write_north_wind(days: [Int]) {
+  rows = days.map(day => corners("2027-08-{day.zero_pad(2)}T00:00:00Z,", "2,-9"))
+  write_file("winds", "time,lat,lon,east,north\n" + rows.join(""))
+}
+
+test "currents whose times are under another name are refused" with scenarios {
+  with_north_wind(() => {
+    name = each("date", "Time")
+    write_file("currents", "{name},lat,lon,east,north\n" + corners("2019-01-01,", "0.1,0"))
+    expect run_command("{inputs} --days 3 --trials 1") == refusal(
+      "currents: the column \"{name}\" may hold times. Name it time, or remove it if the grid is steady"
+    )
+  })
+}
+
+test "a steady grid may have another column, and times may get coarser" with scenarios {
+  rest = """
+    2027-08-02  80.841  9.928     0.1     0.1         1         0        0            1
+    2027-08-03  80.713  9.863     0.1     0.1         1         0        0            1
+
+    Grounding risk by 2027-08-03: 0.0% (0 of 1)
+
+    Best recovery window: 2027-08-02 to 2027-08-03
+      In reach on at least one day: 100.0% (1 of 1)
+      Best day: 2027-08-02, with 100.0% (1 of 1)
+      That day, 90% of those are within 0.1 km of lat 80.841, lon 9.928.
+
+    """
+  with_north_wind(() => {
+    write_north_wind([1, 2, 3, 4, 6, 8])
+    write_file("currents", "depth,lat,lon,east,north\n" + corners("0.5,", "0,0"))
+    write_features("ship", [open_water("2027-08-02", "2027-08-03")])
+    expect run_command("{inputs} --days 3 --trials 1")
+      == CommandResult { stdout: north_wind_start + rest }
+  })
+}
