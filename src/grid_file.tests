@@ -76,3 +76,55 @@ test "no other time without a zone is read" {
   expect refusal("time,lat,lon,east,north\n{written},80,0,0,0\n")
     .starts_with("time: must be a date")
 }
+
+type Affix = nothing | space | word | underscored | capitals
+type Stem = time | date | depth | tim | day
+
+table Affix.written(self) -> Str {
+  :nothing     => ""
+  :space       => " "
+  :word        => "up"
+  :underscored => "_1_"
+  :capitals    => "UTC"
+}
+
+data Column { before: Affix, stem: Stem, capitals: [Bool; 5], after: Affix }
+
+fn Column.name(self) -> Text {
+  var stem = ""
+  for i, letter in @stem.name.char_list() {
+    stem += if @capitals[i] { "{letter}".upper_ascii() } else { "{letter}" }
+  }
+
+  "{@before.written()}{stem}{@after.written()}"
+}
+
+test "a grid is never steady if a column is named for a time or a date, and others are ignored" (
+  column: Column,
+  is_first: Bool,
+  medium: Medium,
+) {
+  (name, stamp) = (column.name(), "2015-08-01T06:00:00Z")
+  (header, row) = if is_first {
+    ("{name},lat,lon,east,north", "{stamp},80,5,1,2")
+  } else {
+    ("lat,lon,east,north,{name}", "80,5,1,2,{stamp}")
+  }
+
+  text = "{header}\n{row}\n"
+  if name.trim() == "time" {
+    expect parse(text, medium) == [one_sample]
+    return
+  }
+
+  if column.stem is :time | :date {
+    expect refusal(text, medium).starts_with("the column \"{name.trim()}\" ")
+  } else {
+    expect parse(text, medium) == [Sample { ..one_sample, time: none }]
+  }
+
+  for known in ["time", "valid_time"] {
+    expect parse("{header},{known}\n{row.replace("2015", "1999")},{stamp}\n", medium)
+      == [one_sample]
+  }
+}
