@@ -163,6 +163,10 @@ ignored, so remove a `time` column that only says when a forecast was issued. A 
 **past winds** has its own extent and spacing. Its times can't skip from one summer to the next, so give
 separate seasons a file each.
 
+Other columns are ignored. But a grid with neither `time` nor `valid_time` is refused if a column's name
+contains "time" or "date", in capitals or not, so that old data isn't taken as steady. Only the name is
+looked at: times under any other, such as `day` or `t`, are still ignored, and that grid is steady.
+
 A grid may be as coarse as you like. A spacing, or a run of them, that's over 1.5 times those beside it is
 refused, as rows that were dropped. Every other is blended across, however wide, such as two ten-day
 steps at the end of a six-hourly file.

@@ -54,6 +54,7 @@ fn read_rows(text: Str, medium: Medium) -> List<Sample> {
     if given.has(usual) { name } else { usual }
   })
 
+  refuse_misnamed_times(reader.names.map(name => name.trim()))
   options = csv.RecordOptions { allow_missing: ["time"], trim_cells: true }
   while reader.next() {
     row = reader.decode<Row>(options)
@@ -64,6 +65,20 @@ fn read_rows(text: Str, medium: Medium) -> List<Sample> {
   }
 
   samples
+}
+
+// With no time column a grid is steady, so times that were ignored would let stale data pass for
+// that of any day.
+fn refuse_misnamed_times(names: [Str]) {
+  if names.has("time") { return }
+  for name in names {
+    lower = name.lower_ascii()
+    if lower.contains("time") or lower.contains("date") {
+      fail Problem {
+        message: "the column \"{name}\" may hold times. Name it time, or remove it if the grid is steady",
+      }
+    }
+  }
 }
 
 // Returns our own name for a column that has one of the archives' names.
