@@ -15,6 +15,11 @@ test "a dropped tick is a gap, but a change of spacing isn't" {
   expect Axis(Set.of([0, 31, 59, 90])).ticks.size == 4
 }
 
+test "a run of wide spacings between two narrow ones is a gap, whatever lies beyond them" {
+  expect Axis(Set.of([70, 71, 72, 76, 80, 81, 85, 89])) fails Gap { from: 72, to: 76 }
+  expect Axis(Set.of([0, 6, 12, 13, 19, 25, 26, 32, 38])) fails Gap { from: 13, to: 19 }
+}
+
 test "a circle is closed only if its ticks go all the way round" {
   expect ticks_around([0, 90, 180, 270]) == [0, 90, 180, 270, 360]
   expect ticks_around([0, 90, 180]) == [0, 90, 180]

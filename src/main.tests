@@ -1132,3 +1132,12 @@ test "a steady grid may have another column, and times may get coarser" with sce
       == CommandResult { stdout: north_wind_start + rest }
   })
 }
+
+test "winds that skip a day are still refused once more days are dropped" with scenarios {
+  with_north_wind(() => {
+    write_north_wind([1, 2, 3, 4, 6, 8, 9, 11, 13][..each(7, 9)])
+    expect run_command("{inputs} --days 3 --trials 1") == refusal(
+      "winds: the times skip from 2027-08-04T00:00:00Z to 2027-08-06T00:00:00Z. Use blank rows for missing data"
+    )
+  })
+}
