@@ -27,10 +27,28 @@ pub data Gap { from: Int, to: Int }
 // Sorts the values, and refuses them if they have a gap. Interpolating over one would hide that a
 // track had left the data. On a circle, the highest value is the lowest one again.
 pub fn Axis.new(values: Set<Int>, is_circle: Bool = false) -> Axis {
+  // No run of spacings that's accepted is over 1.5 times both of the two that it lies between.
+  claim if succeeds {
+    count = result.ticks.size - 1
+    every before in 0..count {
+      every after in before + 2..if is_circle { before + count } else { count } {
+        any inside in before + 1..after {
+          2 * result.spacing(inside) <= 3 * max(result.spacing(before), result.spacing(after))
+        }
+      }
+    }
+  }
+
   ticks = values.keys().sorted()
   spacings = List.filled_by(max(ticks.size - 1, 0), i => ticks[i + 1] - ticks[i])
   if find_gap(spacings, is_circle) is some(i) { fail Gap { from: ticks[i], to: ticks[i + 1] } }
   Axis { ticks }
+}
+
+// The places go on into a second lap, for a run that takes in the start of a circle.
+spec fn Axis.spacing(self, place: Int) -> Int {
+  at = if place < @ticks.size - 1 { place } else { place - (@ticks.size - 1) }
+  @ticks[at + 1] - @ticks[at]
 }
 
 // The spacing may change for good, as when a forecast goes from 3 hours apart to 6. But one wide

@@ -76,3 +76,45 @@ test "an axis may get finer and then coarser, and may have a short step here and
 test "a circle with one short step is closed, wherever that step is" (first: Degree) {
   expect ticks_around(List.filled_by(52, i => (first + 7 * i) % 360)).size == 53
 }
+
+// These are README.md's rules for gaps, each tried at every place.
+fn has_gap(spacings: [Int], is_circle: Bool) -> Bool {
+  count = spacings.size
+  for first in 0..count {
+    if is_over(spacings, is_circle, first, [first - 1, first + 1]) { return true }
+    for last in first..if is_circle { first + count } else { count } {
+      is_coarser_then_finer = is_over(spacings, is_circle, first, [first - 2, first - 1])
+        and is_over(spacings, is_circle, last, [last + 1, last + 2])
+      has_two_sides = if is_circle {
+        last - first + 3 <= count
+      } else {
+        first > 0 and last < count - 1
+      }
+
+      run = List.filled_by(last - first + 1, i => first + i)
+      is_wide_run =
+        has_two_sides and run.all(at => is_over(spacings, is_circle, at, [first - 1, last + 1]))
+      if is_coarser_then_finer or is_wide_run { return true }
+    }
+  }
+
+  false
+}
+
+fn is_over(spacings: [Int], is_circle: Bool, at: Int, places: [Int]) -> Bool {
+  count = spacings.size
+  others = places.filter(place => is_circle or 0 <= place < count)
+  not others.is_empty()
+    and others.all(place => F64(spacings[at % count]) > 1.5 * F64(spacings[place.floor_mod(count)]))
+}
+
+// 3 is just 1.5 times 2, and 6 is just 1.5 times 4.
+test "every short axis is refused exactly if it has a gap" {
+  (is_circle, count) = (each(false, true), each(2..=6))
+  for number in 0..4.pow(count) {
+    spacings = List.filled_by(count, i => [2, 3, 4, 6][number / 4.pow(i) % 4])
+    ticks = thinned(0, 1, spacings.map(spacing => spacing - 1))
+    accepted = Axis(Set.of(ticks), is_circle).ticks catch _ { List<Int>() }
+    expect (spacings, accepted) == (spacings, if has_gap(spacings, is_circle) { [] } else { ticks })
+  }
+}
