@@ -28,6 +28,7 @@
 11. The chart shows the same forecast as the report: each point has the figures of its day's row, and the
     track passes through every day's centre, in order.
 12. No file that's given is silently replaced by another.
+13. No trial drifts across a gap that README.md says is refused.
 
 ## Other rules
 - If `--days`, `--window`, `--trials` or `--seed` is given twice, the last one counts.
@@ -59,8 +60,8 @@
 - If two recoverable trials are as near to a mean that the ship can't go to, it's sent to the one that
   was launched first.
 - A grid may be as coarse as the team likes, and is blended across every spacing that isn't refused.
-- A grid is refused if a spacing on any axis is over 1.5 times those beside it, or a run of them is, as
-  that means rows were dropped. So an axis may step finer and then coarser, but not coarser and then finer.
+- A circle of longitudes has no ends, so a run of wide spacings may go round past its first column. It may
+  have one short step, since a run has to lie between two different ones. A grid's edge is in no run.
 - A grid's edge is its widest spacing of longitude, if that's over 1.5 times those beside it or over a
   degree wider. Otherwise the grid circles the globe. Just two opposite longitudes are refused.
 - A grid that circles the globe covers a pole if its last row is less than one spacing from it. The

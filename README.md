@@ -167,9 +167,14 @@ Other columns are ignored. But a grid with neither `time` nor `valid_time` is re
 contains "time" or "date", in capitals or not, so that old data isn't taken as steady. Only the name is
 looked at: times under any other, such as `day` or `t`, are still ignored, and that grid is steady.
 
-A grid may be as coarse as you like. A spacing, or a run of them, that's over 1.5 times those beside it is
-refused, as rows that were dropped. Every other is blended across, however wide, such as two ten-day
-steps at the end of a six-hourly file.
+A grid may be as coarse as you like, but on any axis these are refused, as rows that were dropped:
+- a spacing that's over 1.5 times those beside it;
+- a run of spacings that lies between two others, and whose every spacing is over 1.5 times both, even if
+  those two are only odd short steps, as in 6, 6, 1, 6, 6, 1, 6, 6;
+- a spacing that's over 1.5 times the two before it, if it or a later one is over 1.5 times the two after.
+
+Near an end, a spacing is compared with the one neighbour if there aren't two. Every other spacing is blended
+across, however wide, such as two ten-day steps at the end of a six-hourly file.
 
 A blank current on land counts as still water, so long as some corner of the cell has a number, even 0.
 A cell whose four corners are all blank, at either of the two times being blended, has no data even if

@@ -27,33 +27,42 @@ pub data Gap { from: Int, to: Int }
 // Sorts the values, and refuses them if they have a gap. Interpolating over one would hide that a
 // track had left the data. On a circle, the highest value is the lowest one again.
 pub fn Axis.new(values: Set<Int>, is_circle: Bool = false) -> Axis {
-  // No run of spacings that's accepted is over 1.5 times both of the two that it lies between.
-  claim if succeeds {
-    count = result.ticks.size - 1
-    every before in 0..count {
-      every after in before + 2..if is_circle { before + count } else { count } {
-        any inside in before + 1..after {
-          2 * result.spacing(inside) <= 3 * max(result.spacing(before), result.spacing(after))
-        }
-      }
-    }
-  }
+  claim if succeeds { has_no_wide_run(spacings_of(result.ticks), is_circle) }
 
   ticks = values.keys().sorted()
-  spacings = List.filled_by(max(ticks.size - 1, 0), i => ticks[i + 1] - ticks[i])
-  if find_gap(spacings, is_circle) is some(i) { fail Gap { from: ticks[i], to: ticks[i + 1] } }
+  spacings = spacings_of(ticks)
+  gap = find_gap(spacings, is_circle) else find_wide_run(spacings, is_circle)
+  if gap is some(i) { fail Gap { from: ticks[i], to: ticks[i + 1] } }
   Axis { ticks }
 }
 
-// The places go on into a second lap, for a run that takes in the start of a circle.
-spec fn Axis.spacing(self, place: Int) -> Int {
-  at = if place < @ticks.size - 1 { place } else { place - (@ticks.size - 1) }
-  @ticks[at + 1] - @ticks[at]
+fn spacings_of(ticks: [Int]) -> List<Int> {
+  claim result.size == max(ticks.size - 1, 0)
+  claim every i, spacing in result { spacing == ticks[i + 1] - ticks[i] }
+
+  List.filled_by(max(ticks.size - 1, 0), i => ticks[i + 1] - ticks[i])
+}
+
+// No run of spacings is over 1.5 times both of the two that it lies between. On a circle, the run
+// may go on into a second lap.
+spec fn has_no_wide_run(spacings: [Int], is_circle: Bool) -> Bool {
+  laps = if is_circle { spacings + spacings } else { spacings }
+  every before in 0..spacings.size {
+    every after in before + 2..min(before + spacings.size, laps.size) {
+      not is_wide_run(laps, before, after)
+    }
+  }
+}
+
+spec fn is_wide_run(spacings: [Int], before: Int, after: Int) -> Bool {
+  every inside in before + 1..after {
+    2 * spacings[inside] > 3 * max(spacings[before], spacings[after])
+  }
 }
 
 // The spacing may change for good, as when a forecast goes from 3 hours apart to 6. But one wide
-// spacing by itself is a gap, and so is a run of them between narrower ones. A run is compared with
-// two spacings on each side, so that an odd short step doesn't make the rest look wide.
+// spacing by itself is a gap, and so is one that's coarser than the two before it, if the axis gets
+// finer again. Comparing with two keeps one odd short step from making the rest look wide.
 fn find_gap(spacings: [Int], is_circle: Bool) -> Int? {
   places = List.filled_by(spacings.size, i => i)
   last_narrowing = places.last_where(i => stands_out(spacings, is_circle, i, [1, 2]))
@@ -62,6 +71,33 @@ fn find_gap(spacings: [Int], is_circle: Bool) -> Int? {
     stands_out(spacings, is_circle, i, [-1, 1])
       or (narrows_again and stands_out(spacings, is_circle, i, [-2, -1]))
   })
+}
+
+// Returns the start of a run of spacings that are all gaps beside both of the two that it lies
+// between. Searches only overlap if each began at a spacing that's over 1.5 times the last one's,
+// so this is quick on any axis.
+fn find_wide_run(spacings: [Int], is_circle: Bool) -> Int? {
+  claim if result is none { has_no_wide_run(spacings, is_circle) }
+
+  count = spacings.size
+  laps = if is_circle { spacings + spacings } else { copy spacings }
+  for before in 0..count {
+    invariant every start in 0..before {
+      every end in start + 2..min(start + count, laps.size) { not is_wide_run(laps, start, end) }
+    }
+
+    var narrowest = laps.get(before + 1) else break
+    for after in before + 2..min(before + count, laps.size) {
+      invariant any inside in before + 1..after { laps[inside] == narrowest }
+      invariant every end in before + 2..after { not is_wide_run(laps, before, end) }
+
+      if not is_gap(narrowest, laps[before]) { break }
+      if is_gap(narrowest, laps[after]) { return (before + 1) % count }
+      narrowest = min(narrowest, laps[after])
+    }
+  }
+
+  none
 }
 
 // Whether a spacing is a gap beside all of those that are at these offsets from it, if any are.

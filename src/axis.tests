@@ -63,14 +63,14 @@ test "a circle is never closed over dropped ticks, wherever they are" (
 type Spacing = Int where 1 <= it <= 179
 type Spacings = List<Spacing> where it.size <= 4
 
-test "an axis may get finer and then coarser, and may have a short step here and there" (
+test "an axis may get finer and then coarser, and may have one short step" (
   finer: Spacings,
   coarser: Spacings,
 ) {
   stages = finer.sorted().reversed() + coarser.sorted()
   ticks = thinned(0, 1, stages.flat_map(spacing => List.filled(2, spacing - 1)))
   expect Axis(Set.of(ticks)).ticks == ticks
-  expect Axis(Set.of([0, 6, 12, 13, 19, 25, 26, 32, 38])).ticks.size == 9
+  expect Axis(Set.of([0, 6, 12, 13, 19, 25, 31])).ticks.size == 7
 }
 
 test "a circle with one short step is closed, wherever that step is" (first: Degree) {
