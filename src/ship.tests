@@ -61,3 +61,69 @@ test "an area needs its dates, in order" {
     ..,
   }
 }
+
+type Line = Int where 0 <= it <= 5
+type Day = Int where 1 <= it <= 4
+
+// Lines are 5° apart from 170°E, and 2° apart from 80°N, so a cell may cross the date line or reach
+// the pole.
+data Cell { lons: (Line, Line), lats: (Line, Line) }
+data Visit { days: (Day, Day), cells: List<Cell> }
+
+fn is_between(value: Int, ends: (Int, Int)) -> Bool {
+  min(ends.0, ends.1) <= value <= max(ends.0, ends.1)
+}
+
+fn feature(first: Int, last: Int, cells: [Cell]) -> Text {
+  polygons = cells.map(cell => {
+    (west, east) = (170 + 5 * cell.lons.0, 170 + 5 * cell.lons.1)
+    (south, north) = (80 + 2 * cell.lats.0, 80 + 2 * cell.lats.1)
+    "[[[{west}, {south}], [{east}, {south}], [{east}, {north}], [{west}, {north}]]]"
+  })
+
+  dates = "\"from\": \"2027-08-0{first}\", \"to\": \"2027-08-0{last}\""
+  geometry = "\"type\": \"MultiPolygon\", \"coordinates\": [{polygons.join(", ")}]"
+  "\{\"properties\": \{{dates}}, \"geometry\": \{{geometry}}}"
+}
+
+// The places are on the lines, and halfway between them.
+test "the ship reaches just its cells on their days, however they're split into features" (
+  visits: List<Visit>,
+  splits_days: Bool,
+  splits_cells: Bool,
+) {
+  var features = List<Text>()
+  for visit in visits {
+    (first, last) = (min(visit.days.0, visit.days.1), max(visit.days.0, visit.days.1))
+    spans = if splits_days {
+      List.filled_by(last - first + 1, i => (first + i, first + i))
+    } else {
+      [(first, last)]
+    }
+
+    for (from, to) in spans {
+      if splits_cells {
+        for cell in visit.cells { features.push(feature(from, to, [cell])) }
+      } else {
+        features.push(feature(from, to, visit.cells))
+      }
+    }
+  }
+
+  ship = parse("\{\"features\": [{features.join(", ")}]}")
+  days =
+    visits.filter(visit => not visit.cells.is_empty()).map(visit => max(visit.days.0, visit.days.1))
+  expect ship.last_date()?.day == days.max()
+  for day in 1..=5 {
+    cells = visits.filter(visit => is_between(day, visit.days)).flat_map(visit => visit.cells)
+    for x in -1..=11 {
+      for y in -1..10 {
+        expect ship.can_reach(date("2027-08-0{day}"), Point.at(80.0 + F64(y), 170.0 + 2.5 * F64(x)))
+          == cells.any(cell => {
+            is_between(x, (2 * cell.lons.0, 2 * cell.lons.1))
+              and is_between(y, (2 * cell.lats.0, 2 * cell.lats.1))
+          })
+      }
+    }
+  }
+}

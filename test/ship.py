@@ -6,7 +6,9 @@ report as one MultiPolygon a day does, in about the same time.
 """
 import json
 import os
+import random
 import subprocess
+from collections import defaultdict
 from datetime import date, timedelta
 from pathlib import Path
 
@@ -46,3 +48,17 @@ def check(name, merged, *files):
 
 merged = run([feature(day, day, CELLS) for day in DAYS])
 check("a feature for each cell and day", merged, [feature(d, d, [c]) for d in DAYS for c in CELLS])
+
+# Now each cell opens and closes on its own days, so that few features have the same dates.
+rng = random.Random(1)
+spells = [(*sorted(rng.choices(DAYS, k=2)), cell) for cell in CELLS for _ in range(12)]
+by_dates, by_day = defaultdict(list), defaultdict(set)
+for first, last, cell in spells:
+    by_dates[first, last].append(cell)
+    for day in range(first, last + 1):
+        by_day[day].add(cell)
+
+merged = run([feature(day, day, sorted(cells)) for day, cells in by_day.items()])
+check("a feature for each spell", merged, [feature(a, b, [cell]) for a, b, cell in spells])
+check("a feature for each pair of dates", merged, [feature(*d, c) for d, c in by_dates.items()])
+check("a file for each day", merged, *([feature(d, d, [c]) for c in by_day[d]] for d in by_day))
