@@ -29,6 +29,7 @@
     track passes through every day's centre, in order.
 12. No file that's given is silently replaced by another.
 13. No trial drifts across a gap that README.md says is refused.
+14. Splitting or merging the ship's areas, among features or files, never changes the answer.
 
 ## Other rules
 - If `--days`, `--window`, `--trials` or `--seed` is given twice, the last one counts.

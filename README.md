@@ -262,4 +262,5 @@ The compiler also checks that a forecast can't use the clock, the environment or
 On four cores, a year of six-hourly winds at 1° (a 500 MB file) and a coast with a million corners
 take 6 s and 1.8 GB for 1,000 trials, and 24 s for 20,000.
 Past files are all held at once, and each of that size adds about 7 s and 0.3 GB.
+Ice charts with 800 cells a day for 92 days add about a second, as a feature for each cell or for each day.
 Each trial keeps about 50 bytes a day, and a run that memory can't hold stops with exit code 102.

@@ -11,8 +11,14 @@ pub data Position { lon: Longitude, lat: Latitude }
 pub data Polygon { rings: List<List<Position>> }
 
 // Polygons are known by their places in the list that `new` was given. They may overlap.
-// `around_pole` lists a polygon once for each of its rings that circles the North Pole.
-pub type Areas { borders: Tree, around_pole: List<Int> }
+// `around_pole` lists a polygon once for each of its rings that circles the North Pole. `low` and
+// `high` are the corners of a box that has every place that's in a polygon.
+pub type Areas {
+  borders: Tree,
+  around_pole: List<Int>,
+  pub readonly low: Corner,
+  pub readonly high: Corner,
+}
 
 data Border { edge: Edge, polygon: Int }
 
@@ -25,12 +31,16 @@ const borders_per_leaf = 8
 const rounding = 1e-12
 
 pub fn Areas.new(polygons: [Polygon]) -> Areas {
-  var borders = List<Border>(), around_pole = List<Int>()
+  var borders = List<Border>(), around_pole = List<Int>(), holds_pole = false
   for polygon, shape in polygons {
     var outline = List<Edge>()
     for ring in shape.rings {
       edges = ring_edges(ring)
-      if circles_north_pole(edges) { around_pole.push(polygon) }
+      if circles_globe(edges) {
+        holds_pole = true
+        if is_nearer_north_pole(edges) { around_pole.push(polygon) }
+      }
+
       outline.append(edges)
     }
 
@@ -38,7 +48,10 @@ pub fn Areas.new(polygons: [Polygon]) -> Areas {
     for edge in outline { borders.push(Border { edge, polygon }) }
   }
 
-  Areas { borders: Tree.of(edit borders), around_pole }
+  tree = Tree.of(edit borders)
+  margin: Corner = vec2(2.0 * rounding, if holds_pole { 180.0 } else { 2.0 * rounding })
+  (low, high) = (tree.low - margin, tree.high + margin)
+  Areas { borders: tree, around_pole, low, high }
 }
 
 fn ring_edges(positions: [Position]) -> List<Edge> {
@@ -69,15 +82,17 @@ fn goes_all_round(before: Position, from: Position, to: Position, after: Positio
 
 fn Position.corner(self) -> Corner { vec2(sphere.standard_longitude(@lon), @lat) }
 
+fn circles_globe(edges: [Edge]) -> Bool { edges.sum(edge => edge.to.x - edge.from.x).abs() > 180.0 }
+
 // A ring that goes round the globe encloses the pole that it's nearer to.
-fn circles_north_pole(edges: [Edge]) -> Bool {
+fn is_nearer_north_pole(edges: [Edge]) -> Bool {
   var turn = 0.0, weighted_lat = 0.0
   for edge in edges {
     turn += edge.to.x - edge.from.x
     weighted_lat += (edge.to.x - edge.from.x) * (edge.from.y + edge.to.y)
   }
 
-  turn.abs() > 180.0 and weighted_lat / turn >= 0.0
+  weighted_lat / turn >= 0.0
 }
 
 // Returns the meridians that the polygon writes in two ways, such as -180 and 180. It may have been
@@ -128,6 +143,9 @@ fn Tree.each_near(self, low: Corner, high: Corner, visit: fn(Border)) {
 
 // Returns a polygon that the place is in, or on the border of.
 pub fn Areas.polygon_at(self, place: Point) -> Int? {
+  claim if result is not none { is_in_box(place, @low, @high) }
+
+  if not is_in_box(place, @low, @high) { return none }
   near = Bounds {
     west: place.lon - rounding,
     east: place.lon + rounding,
@@ -136,6 +154,10 @@ pub fn Areas.polygon_at(self, place: Point) -> Int? {
   }
 
   @polygon_around(place) else @border_in(near)
+}
+
+pub fn is_in_box(place: Point, low: Corner, high: Corner) -> Bool {
+  low.x <= place.lon <= high.x and low.y <= place.lat <= high.y
 }
 
 // Returns the first polygon that the place is in. A place on a border may count as in or out.

@@ -11,7 +11,7 @@ type Trials = List<Places> where it.size >= 1
 
 fn forecast_of(trials: Trials) -> Forecast {
   tracks = trials.map(places => Track { afloat: places.map(((lat, lon)) => Point.at(lat, lon)) })
-  Forecast { dates: august(4), tracks, ship: Ship { zones: [] } }
+  Forecast { dates: august(4), tracks, ship: Ship([]) }
 }
 
 test "a track that crosses the date line is still one feature, in parts" {

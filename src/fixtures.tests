@@ -76,7 +76,7 @@ pub fn calm_between(start: Moment, end: Moment) -> Field {
 
 // Returns a ship that can reach one area for the whole of 2027.
 pub fn ship_in(area: Polygon) -> Ship {
-  Ship { zones: [Zone { from: date("2027-01-01"), to: date("2027-12-31"), areas: Areas([area]) }] }
+  Ship([Zone { from: date("2027-01-01"), to: date("2027-12-31"), areas: Areas([area]) }])
 }
 
 // Returns a leg that takes the hour after noon on 1 August 2027.

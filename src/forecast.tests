@@ -45,7 +45,7 @@ test "the trials set out at the time of the fix" {
     time: time.Timestamp.of(moment("2027-08-01T09:30:00Z")),
   }
 
-  forecast = Forecast.launch(world, buoy, Ship { zones: [] }, august(1), 1, 1)
+  forecast = Forecast.launch(world, buoy, Ship([]), august(1), 1, 1)
   expect forecast.tracks[0].afloat[0].distance(Point.at(80.0, 0.0)).is_near(4500.0, 1.0)
 }
 

@@ -99,7 +99,7 @@ fn run(options: Options) -> Text uses files.read {
   }
 
   buoy = load(options.buoy, text => Buoy.parse(text))
-  ship = Ship { zones: options.ship.flat_map(file => load(file, text => Zone.parse_all(text))) }
+  ship = Ship(options.ship.flat_map(file => load(file, text => Zone.parse_all(text))))
   coast = Coast(options.coast.flat_map(file => load(file, text => Land.parse_all(text))))
   winds = if options.winds is some(file) { load_winds(file) } else { none }
   currents = load(options.currents, text => {

@@ -17,9 +17,7 @@ fn report_of(tracks: [Track], stay: Size, take years: List<PastYear> = []) -> Te
   coast =
     Coast([Land { name: "Rock", polygons: [isle] }, Land { name: "Twins", polygons: [isle, isle] }])
   dates = august(3)
-  ship = Ship {
-    zones: [Zone { from: dates[0], to: dates[2], areas: Areas([box(0.0, 20.0, 70.0, 80.5)]) }],
-  }
+  ship = Ship([Zone { from: dates[0], to: dates[2], areas: Areas([box(0.0, 20.0, 70.0, 80.5)]) }])
 
   write(Forecast { dates, tracks: copy tracks, ship, years }, coast, stay)
 }
@@ -138,7 +136,7 @@ test "the report ends by saying so exactly when the ship's last day isn't in the
     }
   })
 
-  forecast = Forecast { dates: august(3), tracks: tracks_of(fates), ship: Ship { zones } }
+  forecast = Forecast { dates: august(3), tracks: tracks_of(fates), ship: Ship(zones) }
   lines = write(forecast, Coast([Land { name: "Rock", polygons: [isle] }]), 2).lines()
   window = lines.find_where(line => line.contains("recovery window")) else panic("it's always told")
   after = lines[window + 1..].filter(line => not line.starts_with("  ")).join("\n")
@@ -244,7 +242,7 @@ fn Chart.circle(self, places: [Point]) -> List<Text> {
   ]
   tracks = places.map(place => Track { afloat: [Point.at(70.0, 0.0), place] })
   coast = Coast([Land { name: "Isle", polygons: @areas([:island]) }])
-  report = write(Forecast { dates, tracks, ship: Ship { zones: copy zones } }, coast, 2)
+  report = write(Forecast { dates, tracks, ship: Ship(copy zones) }, coast, 2)
   line = report.lines().first_where(each => each.contains("That day")) else panic("it has a circle")
   line.words().map(word => "{word}")
 }
@@ -298,7 +296,7 @@ test "it's the mean as printed that has to be in the ship's areas and off the la
     (box(-0.5, 0.5, 79.0, 81.0), 1, "-1.000"),
   )
   dates = august(1)
-  ship = Ship { zones: [Zone { from: dates[0], to: dates[0], areas: Areas(sides + [middle]) }] }
+  ship = Ship([Zone { from: dates[0], to: dates[0], areas: Areas(sides + [middle]) }])
   coast =
     Coast([Land { name: "Rock", polygons: List.filled(lands, box(-0.1, 0.0002, 79.0, 81.0)) }])
   expect write(Forecast { dates, tracks, ship }, coast, 1).ends_with(", lon {lon}.\n")

@@ -9,7 +9,7 @@ const plan = `
       "geometry": {"type": "Polygon", "coordinates": [[[0, 82], [9, 82], [9, 84], [0, 84]]]}}]}
   `
 
-fn parse(source: Str) -> Ship { Ship { zones: Zone.parse_all(source) } }
+fn parse(source: Str) -> Ship { Ship(Zone.parse_all(source)) }
 
 test "an area is in reach from its first date to its last, and on no other" {
   ship = parse(plan)
