@@ -113,7 +113,8 @@ year  trials  grounded  outside  in window  any day
 
 **A few years understate the spread.** A year's trials all share its weather, so three years are only three
 samples of it, however many trials you launch. The circles are then likely to be too small, and the
-percentages too sure. Use as many years as you can, and see how much their rows differ.
+percentages too sure. Use as many years as you can, and see how much their rows differ. Where the years
+disagree, the place to steer for may lie between their groups of trials, with none near it.
 
 The daily table, the risks and the window cover all the trials together. In a year's row, `grounded` and
 `outside` are as on the last day. `in window` counts its trials that are recoverable on at least one day
@@ -154,7 +155,8 @@ lower `position_error_km`.
 Speeds are in m/s, *toward* the east and the north. A file with no `time` column is steady. There has
 to be a row for every time, latitude and longitude, in any order. Where there's no data, leave the
 speeds empty or write NaN. A trial is outside the data once it's beyond the edges or times of a grid
-that's in use, or in a cell with a blank corner, however briefly.
+that's in use, or in a cell with a blank corner, however briefly. A fill value that's within the limits on
+speed (150 m/s for winds, 10 for currents), such as a wind of -99, is read as a speed, so blank those first.
 
 Files from the archives may call those columns `valid_time`, `latitude` and `longitude`, with `u10` and
 `v10` for winds, or `uo` and `vo` for currents. Where a file has both names for a column, the archives' is
@@ -174,7 +176,8 @@ A grid may be as coarse as you like, but on any axis these are refused, as rows 
 - a spacing that's over 1.5 times the two before it, if it or a later one is over 1.5 times the two after.
 
 Near an end, a spacing is compared with the one neighbour if there aren't two. Every other spacing is blended
-across, however wide, such as two ten-day steps at the end of a six-hourly file.
+across, however wide, such as two ten-day steps at the end of a six-hourly file. A very coarse grid loses speed
+between its columns: midway between two that are 120° apart, it may be only half of theirs.
 
 A blank current on land counts as still water, so long as some corner of the cell has a number, even 0.
 A cell whose four corners are all blank, at either of the two times being blended, has no data even if
@@ -200,10 +203,13 @@ which are listed after them.
 The counts:
 - Each day's counts of drifting, grounded and outside are those of the tracks, and total the number launched.
 - A trial is recoverable exactly when it's drifting and one of the ship's areas has both its place and that
-  date. From the day that it's grounded or outside the data, it never is.
+  date. From the day that it's grounded or outside the data, it never is. The index that makes this quick
+  loses no area and adds none.
 - A trial counts as drifting only if its place at noon is off the land and has both a wind and a current.
   That's looked up at each noon. A trial that starts on land is grounded.
 - A grid gives no velocity inside a cell unless one of its corners has a number, at both of the times being blended.
+- An axis is never accepted with a run of spacings that are all over 1.5 times both of the two that it lies between.
+  Gathering a file's axes, and telling whether its longitudes circle the globe, are only tested.
 
 The tracks:
 - A track is an unbroken chain of steps from the time of the fix, each of at most an hour. Each day's place is
@@ -250,9 +256,10 @@ The compiler also checks that a forecast can't use the clock, the environment or
 - **The drift itself:** that a trial starts on the surface near the fix; that a grid's velocities are right, and
   don't jump at the pole or the date line; the balance of forces, also against a separate model with inertia; that a
   step goes the right way and the whole distance; the trials' scatter; and that a seed repeats.
-- **Reading** the files and the options, which includes finding a grid's edges and gaps.
+- **Reading** the files and the options, which includes adding up repeated files and refusing others, misnamed time
+  columns, finding a grid's edges and its other kinds of gap, and that it isn't refused without cause.
 - **The report:** that a track's ending is labelled rightly as grounded or outside; ties between windows; choosing
-  the best day; and that what's printed is true of the tracks.
+  the best day; the line about the ship's last date; and that what's printed is true of the tracks.
 - **Past winds:** finding the years, and the past moment that stands for a real one; dealing the trials in turn; that
   each row counts its own year's trials; and that a trial's errors, and its whole track up to the handover, are the
   same as without past winds.
