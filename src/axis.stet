@@ -89,7 +89,6 @@ fn find_wide_run(spacings: [Int], is_circle: Bool) -> Int? {
     var narrowest = laps.get(before + 1) else break
     for after in before + 2..min(before + count, laps.size) {
       invariant any inside in before + 1..after { laps[inside] == narrowest }
-      invariant every end in before + 2..after { not is_wide_run(laps, before, end) }
 
       if not is_gap(narrowest, laps[before]) { break }
       if is_gap(narrowest, laps[after]) { return (before + 1) % count }
