@@ -90,6 +90,7 @@ fn Extent.around(zones: [Zone]) -> Extent? {
   all
 }
 
+// No side is ever NaN, but ignoring one saves proving that.
 fn Extent.joined(self, other: Extent) -> Extent {
   claim every date: Date, place: Point {
     if @has(date, place) or other.has(date, place) { result.has(date, place) }
