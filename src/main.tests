@@ -998,6 +998,7 @@ test "several coasts and ship's files give the answer of one with all their feat
   lands: Patches,
   areas: Patches,
 ) with scenarios {
+  set_time_limit(120s)
   with_north_wind(() => {
     write_file("buoy", `{"time": "2027-08-01T06:00:00Z", "lat": 81.05, "lon": 10}`)
     coasts = write_patches("coast", lands, (i, _) => "\"name\": \"Land {i}\"")
