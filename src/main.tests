@@ -1,6 +1,17 @@
 // These tests run the real main on a simulated machine.
 import server/scenarios { CommandResult, run_command, write_file }
 
+// The tests in scenes/ reach main through this.
+pub fn run_with_files(files: [(Text, Text)], arguments: Str) -> CommandResult {
+  var result = CommandResult {}
+  scenarios.run(main, autostart: false, () => {
+    for (name, text) in files { write_file(name, text) }
+    result = run_command(arguments)
+  })
+
+  result
+}
+
 const inputs = "--buoy buoy --winds winds --currents currents --coast coast --ship ship"
 
 // With no errors, each trial follows the one track that can be worked out by hand.
@@ -59,73 +70,6 @@ fn refusal(message: Str) -> CommandResult {
   CommandResult { exit_code: 2, stderr: "buoy-drift: {message}\n" }
 }
 
-test "a buoy drifts down the date line, past the ship and onto an island" with scenarios {
-  expected = """
-    2 trials from lat 85, lon 180 at 2027-08-01T12:00:00Z, with seed 1.
-    At 12:00 UTC, circles about each centre hold 50% and 90% of the drifting trials.
-
-    date           lat       lon  50% km  90% km  drifting  grounded  outside  recoverable
-    2027-08-01  85.000  -180.000     0.1     0.1         2         0        0            0
-    2027-08-02  84.612  -180.000     0.1     0.1         2         0        0            0
-    2027-08-03  84.223  -180.000     0.1     0.1         2         0        0            2
-    2027-08-04       -         -       -       -         0         2        0            0
-
-    Grounding risk by 2027-08-04: 100.0% (2 of 2)
-      Isle  100.0%
-
-    Best recovery window: 2027-08-03 to 2027-08-03
-      In reach on at least one day: 100.0% (2 of 2)
-      Best day: 2027-08-03, with 100.0% (2 of 2)
-      That day, 90% of those are within 0.1 km of lat 84.223, lon -180.000.
-    The forecast ends on 2027-08-04, but the ship's dates go on to 2027-08-09.
-
-    """
-  with_tool(() => {
-    expect run_command("{inputs} --trials 2") == CommandResult { stdout: expected }
-  })
-}
-
-test "where the blank is at sea, the buoy leaves the data and is out of the ship's count"
-    with scenarios {
-  with_tool(() => {
-    write_file("coast", open_sea)
-    write_file("ship", ship_plan.replace("08-03", "08-04"))
-    report = run_command("{inputs} --trials 2 --days 6").stdout
-    expect report.lines()[9].words().list()
-      == ["2027-08-06", "-", "-", "-", "-", "0", "0", "2", "0"]
-    expect report.contains("Outside the data: 100.0% (2 of 2)")
-    expect report.contains("No recovery window")
-  })
-}
-
-test "the window is as long as --window allows, which is 3 days unless it's given" with scenarios {
-  with_tool(() => {
-    write_file("coast", open_sea)
-    write_file("currents", south_current.replace("-0.5", "0"))
-    write_file("ship", ship_plan.replace("08-03", "08-01").replace("84.7", "86"))
-    (option, last) = each(("", "03"), (" --window 1", "01"), (" --window 4", "04"))
-    expect run_command("{inputs} --trials 2{option}").stdout
-      .contains("Best recovery window: 2027-08-01 to 2027-08-{last}\n")
-  })
-}
-
-test "the same seed prints the same forecast, and another seed prints other days" with scenarios {
-  with_tool(() => {
-    write_file("buoy", `{"time": "2027-08-01T12:00:00Z", "lat": 84.9, "lon": 180}`)
-    first = run_command("{inputs} --trials 9 --seed 5")
-    expect first.exit_code == 0 and run_command("{inputs} --trials 9 --seed 5") == first
-    expect run_command("{inputs} --trials 9 --seed 6").stdout.lines()[4] != first.stdout.lines()[4]
-  })
-}
-
-test "the forecast ends with whichever grid ends first" with scenarios {
-  with_tool(() => {
-    write_file("currents", calm_winds)
-    write_file(each("winds", "currents"), calm_winds.replace("08-05", "08-03"))
-    expect run_command("{inputs} --trials 2").stdout.contains("Grounding risk by 2027-08-02")
-  })
-}
-
 test "a bad file is named, with what's wrong in it" with scenarios {
   with_tool(() => {
     write_file("currents", south_current.replace("-0.5", "-50"))
@@ -138,29 +82,10 @@ test "a bad file is named, with what's wrong in it" with scenarios {
   })
 }
 
-test "grids that end before the fix are refused" with scenarios {
-  with_tool(() => {
-    write_file("buoy", exact_buoy.replace("2027", "2028"))
-    expect run_command(inputs) == refusal(
-      "the grids end at 2027-08-05T00:00:00Z, before the first noon after the buoy's fix"
-    )
-  })
-}
-
 test "a count has to be at least 1" with scenarios {
   with_tool(() => {
     result = run_command("{inputs} --{each("days", "window", "trials")} 0")
     expect result.exit_code == 2 and result.stderr.contains("must be at least 1")
-  })
-}
-
-test "a buoy grounds on a southern shore that has the blank currents exactly on it" with scenarios {
-  with_tool(() => {
-    write_file("currents", south_current.replace("-0.5", "0.5").replace("83,", "86,"))
-    write_file("winds", calm_winds.replace(",0,0", ",0,15").replace(",86,", ",87,"))
-    write_file("buoy", exact_buoy.replace(`"lon"`, `"ice_thickness_m": 0, "lon"`))
-    write_file("coast", island.replace("82", "86").replace("83.9", "87"))
-    expect run_command("{inputs} --trials 2").stdout.contains("by 2027-08-04: 100.0% (2 of 2)")
   })
 }
 
