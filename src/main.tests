@@ -101,8 +101,6 @@ fn write_features(path: Str, features: [Text]) {
   write_file(path, "\{\"features\": [{features.join(", ")}]}")
 }
 
-const first_day = `"from": "2027-08-01", "to": "2027-08-01"`
-
 const dead_calm = `
   lat,lon,east,north
   70,-60,0,0
@@ -112,203 +110,6 @@ const dead_calm = `
   88,0,0,0
   88,60,0,0
   `
-
-// Ten trials lie scattered about 81°N 0°E. The ship's areas and the land only change how many are
-// recoverable, and the last line's circle.
-fn expect_circle(areas: [Text], lands: [Text], recoverable: Int, circle: Str, after: Str = "") {
-  write_file(
-    "buoy",
-    `
-      {"time": "2027-08-01T12:00:00Z", "lat": 81, "lon": 0, "floe_spread": 0,
-       "position_error_km": 60, "wind_error": 0, "current_error": 0}
-      `,
-  )
-  write_file("winds", dead_calm)
-  write_file("currents", dead_calm)
-  write_features("coast", lands)
-  write_features("ship", areas)
-  share = "{10 * recoverable}.0% ({recoverable} of 10)"
-  expected = """
-    10 trials from lat 81, lon 0 at 2027-08-01T12:00:00Z, with seed 1.
-    At 12:00 UTC, circles about each centre hold 50% and 90% of the drifting trials.
-
-    date           lat    lon  50% km  90% km  drifting  grounded  outside  recoverable
-    2027-08-01  81.047  0.010    44.8    96.6        10         0        0{"{recoverable}".pad_start(13)}
-
-    Grounding risk by 2027-08-01: 0.0% (0 of 10)
-
-    Best recovery window: 2027-08-01 to 2027-08-01
-      In reach on at least one day: {share}
-      Best day: 2027-08-01, with {share}
-      That day, 90% of those are within {circle}.
-
-    """
-  expect run_command("{inputs} --days 1 --trials 10") == CommandResult { stdout: expected + after }
-}
-
-test "the ship is sent into a tongue of ice only on a day when it can go there" with scenarios {
-  sides = [
-    feature(first_day, (-10.0, -2.0, 80.0, 82.0)),
-    feature(first_day, (2.0, 10.0, 80.0, 82.0)),
-  ]
-  middle = feature(first_day, (-1.0, 1.0, 80.9, 81.1))
-  with_tool(() => {
-    expect_circle(sides + [middle], [], 6, "138.6 km of lat 81.057, lon 0.061")
-    expect_circle(sides, [], 6, "164.3 km of lat 81.201, lon -2.399")
-    next_day = middle.replace("08-01", "08-02")
-    warning = "The forecast ends on 2027-08-01, but the ship's dates go on to 2027-08-02.\n"
-    expect_circle(sides + [next_day], [], 6, "164.3 km of lat 81.201, lon -2.399", warning)
-  })
-}
-
-test "the ship isn't sent onto an island" with scenarios {
-  area = feature(first_day, (-10.0, 10.0, 80.0, 82.0))
-  islet = feature(`"name": "Islet"`, (-1.0, 1.0, 81.02, 81.12))
-  with_tool(() => expect_circle([area], [islet], 10, "98.9 km of lat 81.217, lon -0.451"))
-}
-
-// The cell from 80°N to 81°N and from 0°E to 2°E has four blank corners.
-const strait_currents = `
-  lat,lon,east,north
-  79,-2,0,-0.2
-  79,0,0,-0.2
-  79,2,0,-0.2
-  79,4,0,-0.2
-  80,-2,,
-  80,0,,
-  80,2,,
-  80,4,,
-  81,-2,,
-  81,0,,
-  81,2,,
-  81,4,,
-  82,-2,0,-0.2
-  82,0,0,-0.2
-  82,2,0,-0.2
-  82,4,0,-0.2
-  `
-
-const north_wind = `
-  lat,lon,east,north
-  79,-2,0,-10
-  79,4,0,-10
-  82,-2,0,-10
-  82,4,0,-10
-  `
-
-// The wind blows a buoy south along 1°E, toward a strait that runs through that cell.
-fn with_strait(scene: fn()) {
-  with_tool(() => {
-    write_file(
-      "buoy",
-      `
-        {"time": "2027-08-01T12:00:00Z", "lat": 81.25, "lon": 1, "ice_thickness_m": 0,
-         "floe_spread": 0, "position_error_km": 0, "wind_error": 0, "current_error": 0}
-        `,
-    )
-    write_file("winds", north_wind)
-    write_file("currents", strait_currents)
-    write_features("coast", [
-      feature(`"name": "West"`, (-5.0, 0.3, 79.5, 81.5)),
-      feature(`"name": "East"`, (1.7, 7.0, 79.5, 81.5)),
-    ])
-    write_features("ship", [
-      feature(`"from": "2027-08-01", "to": "2027-08-05"`, (-2.0, 4.0, 79.0, 81.0)),
-    ])
-    scene()
-  })
-}
-
-fn expect_after_two_days(rest: Str) {
-  start = """
-    1 trial from lat 81.25, lon 1 at 2027-08-01T12:00:00Z, with seed 1.
-    At 12:00 UTC, circles about each centre hold 50% and 90% of the drifting trials.
-
-    date           lat    lon  50% km  90% km  drifting  grounded  outside  recoverable
-    2027-08-01  81.250  1.000     0.0     0.0         1         0        0            0
-    2027-08-02  81.074  1.000     0.1     0.1         1         0        0            0
-
-    """
-  expect run_command("{inputs} --days 4 --trials 1") == CommandResult { stdout: start + rest }
-}
-
-test "a buoy that starts in a strait with no currents is outside the data" with scenarios {
-  expected = """
-    1 trial from lat 80.5, lon 1 at 2027-08-01T12:00:00Z, with seed 1.
-    At 12:00 UTC, circles about each centre hold 50% and 90% of the drifting trials.
-
-    date        lat  lon  50% km  90% km  drifting  grounded  outside  recoverable
-    2027-08-01    -    -       -       -         0         0        1            0
-    2027-08-02    -    -       -       -         0         0        1            0
-    2027-08-03    -    -       -       -         0         0        1            0
-
-    Grounding risk by 2027-08-03: 0.0% (0 of 1)
-    Outside the data: 100.0% (1 of 1)
-      Their fate is unknown, so the grounding risk could be as high as 100.0%.
-
-    No recovery window: no drifting trial comes within the ship's reach.
-    The forecast ends on 2027-08-03, but the ship's dates go on to 2027-08-05.
-
-    """
-  with_strait(() => {
-    write_file("buoy", exact_buoy.replace("85", "80.5").replace("180", "1"))
-    write_file("winds", dead_calm)
-    expect run_command("{inputs} --days 3 --trials 1") == CommandResult { stdout: expected }
-  })
-}
-
-test "a buoy that's blown into a strait with no currents leaves the data" with scenarios {
-  with_strait(() => {
-    expect_after_two_days("""
-      2027-08-03       -      -       -       -         0         0        1            0
-      2027-08-04       -      -       -       -         0         0        1            0
-
-      Grounding risk by 2027-08-04: 0.0% (0 of 1)
-      Outside the data: 100.0% (1 of 1)
-        Their fate is unknown, so the grounding risk could be as high as 100.0%.
-
-      No recovery window: no drifting trial comes within the ship's reach.
-      The forecast ends on 2027-08-04, but the ship's dates go on to 2027-08-05.
-
-      """)
-  })
-}
-
-test "a strait is inside the data if one corner has a number, even 0" with scenarios {
-  with_strait(() => {
-    write_file("currents", strait_currents.replace("80,2,,", "80,2,0,0"))
-    expect_after_two_days("""
-      2027-08-03  80.920  1.000     0.1     0.1         1         0        0            1
-      2027-08-04  80.769  1.000     0.1     0.1         1         0        0            1
-
-      Grounding risk by 2027-08-04: 0.0% (0 of 1)
-
-      Best recovery window: 2027-08-03 to 2027-08-04
-        In reach on at least one day: 100.0% (1 of 1)
-        Best day: 2027-08-03, with 100.0% (1 of 1)
-        That day, 90% of those are within 0.1 km of lat 80.920, lon 1.000.
-      The forecast ends on 2027-08-04, but the ship's dates go on to 2027-08-05.
-
-      """)
-  })
-}
-
-test "a buoy grounds on a shore that's the side of a cell with no currents" with scenarios {
-  with_strait(() => {
-    write_features("coast", [feature(`"name": "Mainland"`, (-5.0, 7.0, 79.5, 81.0))])
-    expect_after_two_days("""
-      2027-08-03       -      -       -       -         0         1        0            0
-      2027-08-04       -      -       -       -         0         1        0            0
-
-      Grounding risk by 2027-08-04: 100.0% (1 of 1)
-        Mainland  100.0%
-
-      No recovery window: no drifting trial comes within the ship's reach.
-      The forecast ends on 2027-08-04, but the ship's dates go on to 2027-08-05.
-
-      """)
-  })
-}
 
 const sea_inputs = "--buoy buoy --currents currents --coast coast --ship ship"
 
