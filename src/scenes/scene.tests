@@ -82,6 +82,11 @@ pub fn changing(frames: [(Str, Str)], grid: Grid = Grid {}) -> Text {
   "time,lat,lon,east,north\n" + rows.join("")
 }
 
+// Returns a file that's named for its year, and has one wind from July to September.
+pub fn summer(year: Int, wind: Str, grid: Grid = Grid {}) -> File {
+  ("{year}.csv", unchanging(wind, ["{year}-07-01T00:00", "{year}-10-01T00:00"], grid))
+}
+
 // A box's west, east, south and north.
 pub type Sides = (F64, F64, F64, F64)
 
