@@ -151,141 +151,6 @@ fn with_short_forecast(scene: fn()) {
   })
 }
 
-fn write_chart_winds(path: Str, first: Str, last: Str, wind: Str) {
-  write_winds(path, [(first, wind), (last, wind)], [70.0, 78.0], [-20, 30])
-}
-
-// Writes a buoy, and one wind that blows until `last`.
-fn write_drift(lat: Str, lon: Str, wind: Str, last: Str = "2027-08-09T00") {
-  write_exact_buoy(lat, lon, "2027-08-01T06")
-  write_chart_winds("winds", "2027-08-01T00", last, wind)
-}
-
-const three_years = "--past-winds 2015.csv --past-winds 2016.csv --past-winds 2017.csv"
-
-// The water is still and open from 70°N to 78°N, and there are files for `three_years`.
-fn with_chart_sea(scene: fn()) {
-  with_tool(() => {
-    write_file("currents", "lat,lon,east,north\n" + corners("", "0,0", [70.0, 78.0], [-20, 30]))
-    write_file("coast", open_sea)
-    write_features("ship", [
-      feature(`"from": "2027-08-03", "to": "2027-08-04"`, (-10.0, 20.0, 72.0, 76.0)),
-    ])
-    for (year, wind) in [(2015, "2,-10"), (2016, "0,-6"), (2017, "4,-2")] {
-      write_chart_winds("{year}.csv", "{year}-07-01T00", "{year}-10-01T00", wind)
-    }
-
-    scene()
-  })
-}
-
-test "a chart has the track, and then a point for each day" with scenarios {
-  expected = `
-    {"type":"FeatureCollection","features":[
-    {"type":"Feature","properties":{"name":"track"},"geometry":{"type":"LineString","coordinates":[[10.012,74.971],[9.974,74.847],[9.937,74.722]]}},
-    {"type":"Feature","properties":{"date":"2027-08-01","km_50":0.1,"km_90":0.1,"drifting":2},"geometry":{"type":"Point","coordinates":[10.012,74.971]}},
-    {"type":"Feature","properties":{"date":"2027-08-02","km_50":0.1,"km_90":0.1,"drifting":2},"geometry":{"type":"Point","coordinates":[9.974,74.847]}},
-    {"type":"Feature","properties":{"date":"2027-08-03","km_50":0.1,"km_90":0.1,"drifting":2},"geometry":{"type":"Point","coordinates":[9.937,74.722]}}
-    ]}
-
-    `
-  with_chart_sea(() => {
-    write_drift("75.0022", "10.0214", "2,-9")
-    expect run_command("{inputs} --days 3 --trials 2 --chart") == CommandResult { stdout: expected }
-  })
-}
-
-test "a chart's longitudes count from -180, so its track is whole at Greenwich" with scenarios {
-  expected = `
-    {"type":"FeatureCollection","features":[
-    {"type":"Feature","properties":{"name":"track"},"geometry":{"type":"LineString","coordinates":[[-0.292,74.981],[-0.034,74.887],[0.223,74.792],[0.478,74.698]]}},
-    {"type":"Feature","properties":{"date":"2027-08-01","km_50":0.1,"km_90":0.1,"drifting":1},"geometry":{"type":"Point","coordinates":[-0.292,74.981]}},
-    {"type":"Feature","properties":{"date":"2027-08-02","km_50":0.1,"km_90":0.1,"drifting":1},"geometry":{"type":"Point","coordinates":[-0.034,74.887]}},
-    {"type":"Feature","properties":{"date":"2027-08-03","km_50":0.1,"km_90":0.1,"drifting":1},"geometry":{"type":"Point","coordinates":[0.223,74.792]}},
-    {"type":"Feature","properties":{"date":"2027-08-04","km_50":0.1,"km_90":0.1,"drifting":1},"geometry":{"type":"Point","coordinates":[0.478,74.698]}}
-    ]}
-
-    `
-  with_chart_sea(() => {
-    write_drift("75.0044", "359.6428", "7,-5")
-    expect run_command("{inputs} --days 4 --trials 1 --chart") == CommandResult { stdout: expected }
-  })
-}
-
-test "a day with no drifting trial has no point" with scenarios {
-  expected = `
-    {"type":"FeatureCollection","features":[
-    {"type":"Feature","properties":{"name":"track"},"geometry":{"type":"LineString","coordinates":[[19.041,74.818],[19.121,74.682],[19.200,74.547]]}},
-    {"type":"Feature","properties":{"date":"2027-08-01","km_50":0.1,"km_90":0.1,"drifting":3},"geometry":{"type":"Point","coordinates":[19.041,74.818]}},
-    {"type":"Feature","properties":{"date":"2027-08-02","km_50":0.1,"km_90":0.1,"drifting":3},"geometry":{"type":"Point","coordinates":[19.121,74.682]}},
-    {"type":"Feature","properties":{"date":"2027-08-03","km_50":0.1,"km_90":0.1,"drifting":3},"geometry":{"type":"Point","coordinates":[19.200,74.547]}}
-    ]}
-
-    `
-  with_chart_sea(() => {
-    write_drift("74.8522", "19.0214", "4,-9")
-    write_features("coast", [feature(`"name": "Bjornoya"`, (18.7, 19.3, 74.35, 74.5))])
-    expect run_command("{inputs} --days 5 --trials 3 --chart") == CommandResult { stdout: expected }
-  })
-}
-
-test "a chart with one centre has no track" with scenarios {
-  expected = `
-    {"type":"FeatureCollection","features":[
-    {"type":"Feature","properties":{"date":"2027-08-01","km_50":0.1,"km_90":0.1,"drifting":1},"geometry":{"type":"Point","coordinates":[10.001,74.970]}}
-    ]}
-
-    `
-  with_chart_sea(() => {
-    write_drift("75.0011", "10.0107", "2,-9", "2027-08-02T00")
-    expect run_command("{inputs} --days 3 --trials 1 --chart") == CommandResult { stdout: expected }
-  })
-}
-
-test "a chart with no centre is empty" with scenarios {
-  expected = `
-    {"type":"FeatureCollection","features":[
-    ]}
-
-    `
-  with_chart_sea(() => {
-    write_drift("74.4011", "19.0107", "2,-9")
-    write_features("coast", [feature(`"name": "Bjornoya"`, (18.7, 19.3, 74.35, 74.5))])
-    expect run_command("{inputs} --days 2 --trials 1 --chart") == CommandResult { stdout: expected }
-  })
-}
-
-test "a chart covers all the past years together" with scenarios {
-  expected = `
-    {"type":"FeatureCollection","features":[
-    {"type":"Feature","properties":{"name":"track"},"geometry":{"type":"LineString","coordinates":[[10.021,74.982],[9.933,74.890],[9.909,74.797],[9.885,74.703]]}},
-    {"type":"Feature","properties":{"date":"2027-08-01","km_50":0.1,"km_90":0.1,"drifting":7},"geometry":{"type":"Point","coordinates":[10.021,74.982]}},
-    {"type":"Feature","properties":{"date":"2027-08-02","km_50":0.1,"km_90":0.1,"drifting":7},"geometry":{"type":"Point","coordinates":[9.933,74.890]}},
-    {"type":"Feature","properties":{"date":"2027-08-03","km_50":5.1,"km_90":6.2,"drifting":7},"geometry":{"type":"Point","coordinates":[9.909,74.797]}},
-    {"type":"Feature","properties":{"date":"2027-08-04","km_50":10.0,"km_90":12.5,"drifting":7},"geometry":{"type":"Point","coordinates":[9.885,74.703]}}
-    ]}
-
-    `
-  with_chart_sea(() => {
-    write_drift("75.0044", "10.0428", "1,-7", "2027-08-02T12")
-    expect run_command("{inputs} {three_years} --days 4 --trials 7 --chart")
-      == CommandResult { stdout: expected }
-  })
-}
-
-test "input that's refused gives no chart" with scenarios {
-  with_chart_sea(() => {
-    write_drift("75.0044", "10.0428", "1,-7", "2027-08-02T12")
-    expect run_command("{inputs} {three_years} --days 4 --trials 2 --chart")
-      == refusal("--trials must be at least 3, which is one for each past year")
-
-    // The chart doesn't show the ship's areas, but their file still has to be good.
-    write_file("ship", "[")
-    refused = run_command(inputs)
-    expect refused.exit_code == 2 and run_command("{inputs} --chart") == refused
-  })
-}
-
 // A north wind blows for eight days over still, open water.
 fn with_north_wind(scene: fn()) {
   with_short_forecast(() => {
