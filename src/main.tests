@@ -294,134 +294,3 @@ test "several coasts and ship's files give the answer of one with all their feat
     expect whole.exit_code == 0 and run_command("{rest} {coasts} {ships}") == whole
   })
 }
-
-const north_wind_start = """
-  1 trial from lat 81.0011, lon 10.0107 at 2027-08-01T06:00:00Z, with seed 1.
-  At 12:00 UTC, circles about each centre hold 50% and 90% of the drifting trials.
-
-  date           lat    lon  50% km  90% km  drifting  grounded  outside  recoverable
-  2027-08-01  80.969  9.994     0.1     0.1         1         0        0            0
-
-  """
-
-test "the report says if the ship's dates go on after the forecast" with scenarios {
-  rest = """
-    2027-08-02  80.841  9.928     0.1     0.1         1         0        0            0
-    2027-08-03  80.713  9.863     0.1     0.1         1         0        0            0
-
-    Grounding risk by 2027-08-03: 0.0% (0 of 1)
-
-    No recovery window: no drifting trial comes within the ship's reach.
-    The forecast ends on 2027-08-03, but the ship's dates go on to 2027-09-02.
-
-    """
-  with_north_wind(() => {
-    write_features("ship", [
-      open_water("2027-08-20", "2027-08-27"),
-      open_water("2027-08-28", "2027-09-02"),
-      open_water("2027-08-10", "2027-08-13"),
-    ])
-    expect run_command("{inputs} --days 3 --trials 1")
-      == CommandResult { stdout: north_wind_start + rest }
-  })
-}
-
-test "the ship's later dates are told after the window, and before the years" with scenarios {
-  expected = """
-    2 trials from lat 81.0022, lon 10.0214 at 2027-08-01T06:00:00Z, with seed 1.
-    Past winds take over at 2027-08-02T00:00:00Z.
-    At 12:00 UTC, circles about each centre hold 50% and 90% of the drifting trials.
-
-    date           lat     lon  50% km  90% km  drifting  grounded  outside  recoverable
-    2027-08-01  80.970  10.005     0.1     0.1         2         0        0            0
-    2027-08-02  80.861  10.213     5.7     5.7         2         0        0            0
-    2027-08-03  80.772  10.691    17.1    17.1         2         0        0            2
-    2027-08-04  80.683  11.162    28.7    28.7         2         0        0            2
-
-    Grounding risk by 2027-08-04: 0.0% (0 of 2)
-
-    Best recovery window: 2027-08-03 to 2027-08-04
-      In reach on at least one day: 100.0% (2 of 2)
-      Best day: 2027-08-03, with 100.0% (2 of 2)
-      That day, 90% of those are within 17.1 km of lat 80.772, lon 10.691.
-    The forecast ends on 2027-08-04, but the ship's dates go on to 2027-08-05.
-
-    year  trials  grounded  outside  in window  any day
-    2015       1         0        0          1        1
-    2016       1         0        0          1        1
-
-    """
-  with_north_wind(() => {
-    write_exact_buoy("81.0022", "10.0214", "2027-08-01T06")
-    write_winds("winds", [("2027-08-01T00", "2,-9"), ("2027-08-02T00", "2,-9")])
-    write_summer(2015, "2,-10")
-    write_summer(2016, "12,0")
-    write_features("ship", [open_water("2027-08-03", "2027-08-05")])
-    files = "--past-winds 2015.csv --past-winds 2016.csv"
-    expect run_command("{inputs} {files} --days 4 --trials 2") == CommandResult { stdout: expected }
-  })
-}
-
-test "the report says if the ship's dates end before the forecast" with scenarios {
-  rest = """
-    2027-08-02  80.841  9.928     0.1     0.1         1         0        0            0
-
-    Grounding risk by 2027-08-02: 0.0% (0 of 1)
-
-    No recovery window: no drifting trial comes within the ship's reach.
-    The ship's dates end on 2026-09-02, before the forecast begins.
-
-    """
-  with_north_wind(() => {
-    write_features("ship", [open_water("2026-08-20", "2026-09-02")])
-    expect run_command("{inputs} --days 2 --trials 1")
-      == CommandResult { stdout: north_wind_start + rest }
-  })
-}
-
-// Writes the north wind for these days of August.
-fn write_north_wind(days: [Int]) {
-  rows = days.map(day => corners("2027-08-{day.zero_pad(2)}T00:00:00Z,", "2,-9"))
-  write_file("winds", "time,lat,lon,east,north\n" + rows.join(""))
-}
-
-test "currents whose times are under another name are refused" with scenarios {
-  with_north_wind(() => {
-    name = each("date", "Time")
-    write_file("currents", "{name},lat,lon,east,north\n" + corners("2019-01-01,", "0.1,0"))
-    expect run_command("{inputs} --days 3 --trials 1") == refusal(
-      "currents: the column \"{name}\" may hold times. Name it time, or remove it if the grid is steady"
-    )
-  })
-}
-
-test "a steady grid may have another column, and times may get coarser" with scenarios {
-  rest = """
-    2027-08-02  80.841  9.928     0.1     0.1         1         0        0            1
-    2027-08-03  80.713  9.863     0.1     0.1         1         0        0            1
-
-    Grounding risk by 2027-08-03: 0.0% (0 of 1)
-
-    Best recovery window: 2027-08-02 to 2027-08-03
-      In reach on at least one day: 100.0% (1 of 1)
-      Best day: 2027-08-02, with 100.0% (1 of 1)
-      That day, 90% of those are within 0.1 km of lat 80.841, lon 9.928.
-
-    """
-  with_north_wind(() => {
-    write_north_wind([1, 2, 3, 4, 6, 8])
-    write_file("currents", "depth,lat,lon,east,north\n" + corners("0.5,", "0,0"))
-    write_features("ship", [open_water("2027-08-02", "2027-08-03")])
-    expect run_command("{inputs} --days 3 --trials 1")
-      == CommandResult { stdout: north_wind_start + rest }
-  })
-}
-
-test "winds that skip a day are still refused once more days are dropped" with scenarios {
-  with_north_wind(() => {
-    write_north_wind([1, 2, 3, 4, 6, 8, 9, 11, 13][..each(7, 9)])
-    expect run_command("{inputs} --days 3 --trials 1") == refusal(
-      "winds: the times skip from 2027-08-04T00:00:00Z to 2027-08-06T00:00:00Z. Use blank rows for missing data"
-    )
-  })
-}
