@@ -112,3 +112,24 @@ test "input that's refused gives no chart" {
   refused = bad_ship.run()
   expect refused.exit_code == 2 and bad_ship.run("--chart") == refused
 }
+
+test "a chart's track is cut where the buoy crosses the date line" {
+  expected = `
+    {"type":"FeatureCollection","features":[
+    {"type":"Feature","properties":{"name":"track"},"geometry":{"type":"MultiLineString","coordinates":[[[179.345,75.003],[179.881,75.010],[180.000,75.011]],[[-180.000,75.011],[-179.583,75.016],[-179.046,75.023]]]}},
+    {"type":"Feature","properties":{"date":"2027-08-01","km_50":0.1,"km_90":0.1,"drifting":1},"geometry":{"type":"Point","coordinates":[179.345,75.003]}},
+    {"type":"Feature","properties":{"date":"2027-08-02","km_50":0.1,"km_90":0.1,"drifting":1},"geometry":{"type":"Point","coordinates":[179.881,75.010]}},
+    {"type":"Feature","properties":{"date":"2027-08-03","km_50":0.1,"km_90":0.1,"drifting":1},"geometry":{"type":"Point","coordinates":[-179.583,75.016]}},
+    {"type":"Feature","properties":{"date":"2027-08-04","km_50":0.1,"km_90":0.1,"drifting":1},"geometry":{"type":"Point","coordinates":[-179.046,75.023]}}
+    ]}
+
+    `
+  grid = Grid { lats: [72.0, 78.0], lons: [170, 190] }
+  scene = Scene {
+    buoy: exact_buoy(75.0011, 179.2107, "2027-08-01T06:00"),
+    winds: steady("9,3", grid),
+    currents: steady("0,0", grid),
+  }
+
+  expect scene.run("--days 4 --trials 1 --chart") == CommandResult { stdout: expected }
+}

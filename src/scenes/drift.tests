@@ -118,3 +118,44 @@ test "grids that end before the fix are refused" {
   expect scene.run()
     == refusal("the grids end at 2027-08-05T00:00:00Z, before the first noon after the buoy's fix")
 }
+
+test "a buoy crosses a polar cap that's beyond the grids' last row" {
+  expected = """
+    1 trial from lat 89.5231, lon 160.2247 at 2027-08-01T15:30:00Z, with seed 1.
+    At 12:00 UTC, circles about each centre hold 50% and 90% of the drifting trials.
+
+    date           lat      lon  50% km  90% km  drifting  grounded  outside  recoverable
+    2027-08-02  89.703  147.124     0.1     0.1         1         0        0            1
+    2027-08-03  89.838   95.798     0.1     0.1         1         0        0            1
+    2027-08-04  89.730   36.649     0.1     0.1         1         0        0            1
+    2027-08-05  89.522   19.725     0.1     0.1         1         0        0            0
+
+    Grounding risk by 2027-08-05: 0.0% (0 of 1)
+
+    Best recovery window: 2027-08-02 to 2027-08-04
+      In reach on at least one day: 100.0% (1 of 1)
+      Best day: 2027-08-02, with 100.0% (1 of 1)
+      That day, 90% of those are within 0.1 km of lat 89.703, lon 147.124.
+
+    """
+  lons = List.filled_by(12, i => 30 * i)
+
+  // At each of those longitudes, these are the east and north parts of a stream toward 0°E.
+  parts = [0.0, -0.15, -0.26, -0.3, -0.26, -0.15, 0.0, 0.15, 0.26, 0.3, 0.26, 0.15]
+  var currents = "lat,lon,east,north\n"
+  for lat in [88.5, 89.5] {
+    for i, lon in lons { currents += "{lat},{lon},{parts[i]},{parts[(i + 3) % 12]}\n" }
+  }
+
+  scene = Scene {
+    buoy: exact_buoy(89.5231, 160.2247, "2027-08-01T15:30"),
+    winds: unchanging("0,0", ["2027-08-01T00:00", "2027-08-06T00:00"], Grid {
+      lats: [88.5, 89.5],
+      lons,
+    }),
+    currents,
+    ship: collection([ship_area("2027-08-02", "2027-08-05", (-180.0, 180.0, 89.7, 90.0))]),
+  }
+
+  expect scene.run("--trials 1") == CommandResult { stdout: expected }
+}

@@ -153,3 +153,11 @@ test "several coasts and ship's files give the answer of one with all their feat
   whole = scene.run_exactly("{rest} --coast coast --ship ship")
   expect whole.exit_code == 0 and scene.run_exactly("{rest} {parts.join(" ")}") == whole
 }
+
+test "a second coast that isn't polygons is refused by its name" {
+  line =
+    `{"properties": {}, "geometry": {"type": "LineString", "coordinates": [[0, 80], [20, 80]]}}`
+  scene = Scene { ..north_wind, other_files: [("more.geojson", collection([line]))] }
+  expect scene.run("--days 4 --trials 1 --coast more.geojson")
+    == refusal(`more.geojson: "features[0].geometry.type": must be Polygon or MultiPolygon`)
+}

@@ -303,3 +303,46 @@ test "the archives' files are read, and a handover may be within an hour" {
 
   expect scene.run("--days 3 --trials 1") == CommandResult { stdout: expected }
 }
+
+test "a trial that's in reach before it meets a blank in its year is counted as leaving" {
+  expected = """
+    2 trials from lat 81.0022, lon 10.0214 at 2027-08-01T06:00:00Z, with seed 1.
+    Past winds take over at 2027-08-02T00:40:00Z.
+    At 12:00 UTC, circles about each centre hold 50% and 90% of the drifting trials.
+
+    date           lat     lon  50% km  90% km  drifting  grounded  outside  recoverable
+    2027-08-01  80.970  10.005     0.1     0.1         2         0        0            0
+    2027-08-02  80.831   9.943     0.1     0.1         2         0        0            2
+    2027-08-03  80.680   9.888     0.1     0.1         1         0        1            1
+    2027-08-04  80.529   9.833     0.1     0.1         1         0        1            1
+
+    Grounding risk by 2027-08-04: 0.0% (0 of 2)
+    Outside the data: 50.0% (1 of 2)
+      Their fate is unknown, so the grounding risk could be as high as 50.0%.
+
+    Best recovery window: 2027-08-02 to 2027-08-04
+      In reach on at least one day: 100.0% (2 of 2)
+      Best day: 2027-08-02, with 100.0% (2 of 2)
+      That day, 90% of those are within 0.1 km of lat 80.831, lon 9.943.
+      In reach in the window, but outside the data later: 50.0% (1 of 2)
+
+    year  trials  grounded  outside  in window  any day
+    2015       1         0        0          1        1
+    2016       1         0        1          1        1
+
+    """
+  grid = Grid { lats: [80.0, 80.35, 80.7, 81.05, 81.4], lons: [5, 15] }
+  (name, whole) = summer(2016, "2,-10", grid)
+  scene = Scene {
+    buoy: exact_buoy(81.0022, 10.0214, "2027-08-01T06:00"),
+    winds: unchanging("2,-9", ["2027-08-01T00:00", "2027-08-02T00:40"]),
+    currents: steady("0,0"),
+    ship: collection([ship_area("2027-08-02", "2027-08-04", (0.0, 20.0, 79.0, 82.0))]),
+    past_winds: [
+      summer(2015, "2,-10", grid),
+      (name, whole.replace(",80.35,15,2,-10", ",80.35,15,,")),
+    ],
+  }
+
+  expect scene.run("--days 4 --trials 2") == CommandResult { stdout: expected }
+}

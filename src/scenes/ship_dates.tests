@@ -77,3 +77,36 @@ test "the report says if the ship's dates end before the forecast" {
   scene = Scene { ..north_wind, ship: collection([open_water("2026-08-20", "2026-09-02")]) }
   expect scene.run("--days 2 --trials 1") == CommandResult { stdout: north_wind_start + rest }
 }
+
+test "a hole is out of reach, and an empty MultiPolygon doesn't count toward the last date" {
+  expected = """
+    1 trial from lat 81.0011, lon 10.0107 at 2027-08-01T06:00:00Z, with seed 1.
+    At 12:00 UTC, circles about each centre hold 50% and 90% of the drifting trials.
+
+    date           lat    lon  50% km  90% km  drifting  grounded  outside  recoverable
+    2027-08-01  80.969  9.994     0.1     0.1         1         0        0            0
+    2027-08-02  80.841  9.928     0.1     0.1         1         0        0            1
+    2027-08-03  80.713  9.863     0.1     0.1         1         0        0            0
+    2027-08-04  80.585  9.799     0.1     0.1         1         0        0            1
+
+    Grounding risk by 2027-08-04: 0.0% (0 of 1)
+
+    Best recovery window: 2027-08-02 to 2027-08-04
+      In reach on at least one day: 100.0% (1 of 1)
+      Best day: 2027-08-02, with 100.0% (1 of 1)
+      That day, 90% of those are within 0.1 km of lat 80.841, lon 9.928.
+
+    """
+  holed = `
+    {"properties": {"from": "2027-08-02", "to": "2027-08-04"},
+      "geometry": {"type": "Polygon", "coordinates": [
+        [[0, 79], [20, 79], [20, 82], [0, 82], [0, 79]],
+        [[9, 80.65], [11, 80.65], [11, 80.78], [9, 80.78], [9, 80.65]]]}}
+    `
+  empty = `
+    {"properties": {"from": "2027-08-20", "to": "2027-08-25"},
+      "geometry": {"type": "MultiPolygon", "coordinates": []}}
+    `
+  scene = Scene { ..north_wind, winds: steady("2,-9"), ship: collection([holed, empty]) }
+  expect scene.run("--days 4 --trials 1") == CommandResult { stdout: expected }
+}
