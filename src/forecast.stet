@@ -5,9 +5,10 @@ import ./buoy { Buoy }
 import ./coast { Coast }
 import ./past { PastYear }
 import ./region { Region }
+import ./schedule { noon }
 import ./ship { Ship }
 import ./sphere { Point }
-import ./track { Track, World, noon }
+import ./track { Track, World }
 import ./trial { Trial }
 import ./window { Window }
 

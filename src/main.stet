@@ -12,9 +12,9 @@ import ./grid_file
 import ./past { PastFile, PastYear }
 import ./problem { Problem }
 import ./report
-import ./schedule
+import ./schedule { noon }
 import ./ship { Ship, Zone }
-import ./track { World, noon }
+import ./track { World }
 
 type Count = Int where it >= 1
 type Files = List<cli.File> where it.size >= 1

@@ -1,7 +1,9 @@
 // Decides which dates a forecast is for.
 import time { Date }
 import ./problem { Problem }
-import ./track { noon }
+
+// Each day's forecast is for this moment.
+pub fn noon(date: Date) -> Moment { date.start_of_day() + 12h }
 
 // Returns the dates from the first noon that isn't before `launched`. There are `days` of them, or
 // if that's none, as many as have their noon within the data. `ends` has when each grid ends, and

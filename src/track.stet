@@ -4,6 +4,7 @@ import ./coast { Coast }
 import ./field { Field }
 import ./leg { Leg }
 import ./past { PastYear }
+import ./schedule { noon }
 import ./sphere { Point, Vector }
 import ./trial { Trial }
 
@@ -28,9 +29,6 @@ data Sounding { place: Point, moment: Moment, wind: Vector, current: Vector }
 type Hazard = land(shore: Int) | no_data
 
 type Step = afloat(Sounding) | ended(Hazard)
-
-// Each day's forecast is for this moment.
-pub fn noon(date: Date) -> Moment { date.start_of_day() + 12h }
 
 // Days count from 0. Nothing is known of a day after the last that was asked for, so a track that
 // was still afloat is outside then.
