@@ -4,9 +4,9 @@ import ./areas { Polygon }
 import ./buoy { Buoy }
 import ./coast { Land }
 import ./fixtures {
-  arctic, august, box, buoy_at, calm, calm_between, exact_buoy_at, leg_between, moment, samples,
-  spaced, spin,
+  arctic, august, box, buoy_at, calm, calm_between, exact_buoy_at, moment, samples, spaced, spin,
 }
+import ./sphere { Vector }
 
 fn carried_by(currents: Field, lands: [Land] = []) -> World {
   World { winds: calm(), currents, coast: Coast(lands) }
@@ -78,7 +78,7 @@ test "each step over the pole or the date line goes where the forces send it" (
   trial = Trial(buoy, seed, 0)
   lead = 2h + 1m * (Int(minutes_early) % 60)
   start = target.moved(exact_velocity(trial, axis, target) * -lead.float_seconds())
-  var here = world.sound(start, buoy.time.moment(), none) else panic("it's in the Arctic")
+  var here = world.in_forecast().sound(start, buoy.time.moment()) else panic("it's in the Arctic")
   for _ in 0..5 {
     :afloat(next) = world.step(trial, here, 1h, none) else panic("nothing is in the way")
     expected = here.place.moved(exact_velocity(trial, axis, here.place) * 3600.0)
@@ -150,17 +150,6 @@ test "a spit a metre wide stops a track that moves 1.8 km a step" {
 
 fn lands_of(polygons: [Polygon]) -> List<Land> { [Land { name: "Land", polygons: copy polygons }] }
 
-test "a leg meets the nearer of two thin islands, even over the date line" {
-  islands = [box(179.998, 179.999, 70.0, 71.0), box(-179.999, -179.998, 70.0, 71.0)]
-  world = carried_by(calm(), lands_of(islands))
-  (west, east) = (Point.at(70.5, 179.99), Point.at(70.5, -179.99))
-  expect world.first_hazard(leg_between(west, east), none) == :land(0)
-  expect world.first_hazard(leg_between(east, west), none) == :land(1)
-  expect world.first_hazard(leg_between(Point.at(71.5, 179.99), Point.at(71.5, -179.99)), none)
-    is none
-  expect carried_by(calm()).first_hazard(leg_between(west, east), none) is none
-}
-
 // The step over the pole runs from 320 m short of it to 1,480 m past it. The smaller cap is 1 cm
 // wide.
 test "a track over the pole grounds on land there, however small" {
@@ -185,51 +174,6 @@ test "of land and the data's edge in one step, a track ends at the one that it c
   world = carried_by(currents, lands_of([box(-5.0, 5.0, 84.0, shoreline)]))
   expect world.track_of(exact_buoy_at(85.0, 0.0), 2).state(1)
     == if is_land_first { :grounded(0) } else { :outside }
-}
-
-type Row = Int where 2 <= it <= 4
-type Column = Int where 0 <= it <= 11
-
-// A patch of four cells, which is land or a blank, lies from 220 m to 1,100 m from the pole. The
-// leg runs between any two places within 1,300 m of it, and is walked in 400 paces of under 7 m.
-test "near the pole, a leg is stopped by a patch if a walk along it is, and only if that comes close" (
-  is_land: Bool,
-  row: Row,
-  column: Column,
-  ends: [(u8, u8); 2],
-) {
-  (lat, lon) = (90.0 - 0.002 * F64(row), 30.0 * F64(column) - 180.0)
-  currents = Field(
-    samples(spaced(89.986, 0.002, 7) + [90.0], spaced(-180.0, 30.0, 12), none, place => {
-      if not is_land and place.distance(Point.at(lat, lon)) < 1.0 { none } else { Vector.zero() }
-    })
-  )
-
-  patch = box(lon - 30.0, lon + 30.0, lat - 0.002, lat + 0.002)
-  world = carried_by(currents, lands_of(if is_land { [patch] } else { [] }))
-  [from, to] =
-    ends.map(((out, round)) => Point.at(90.0 - F64(out) / 22_000.0, F64(round) * 1.4)) else return
-  walk =
-    List.filled_by(401, i => from.moved((to.up - from.up) * (F64(i) / 400.0 * sphere.earth_radius)))
-  gaps = walk.map(place => {
-    east = (place.lon - lon + 180.0).floor_mod(360.0) - 180.0
-    place.distance(
-      Point.at(place.lat.clamp(lat - 0.002, lat + 0.002), lon + east.clamp(-30.0, 30.0))
-    )
-  })
-
-  // A trial that starts on land takes no step.
-  if is_land and gaps[0] < 0.001 { return }
-  match world.first_hazard(leg_between(from, to), none) {
-    some(hazard) => {
-      expect hazard == if is_land { :land(0) } else { :no_data }
-      expect gaps.any(gap => gap < 7.0)
-    }
-    none => expect walk.all(
-      place => world.coast.shore_at(place) is none
-        and world.sound(place, Moment.epoch(), none) is not none
-    )
-  }
 }
 
 test "a trial that starts on land is grounded, and one that starts off the grid is outside" {
