@@ -36,9 +36,8 @@ pub fn Coast.shore_in(self, bounds: Bounds) -> Int? { @land.border_in(bounds) }
 // assumed, so that it can't make data of a cell that has no other.
 pub fn Coast.still_currents_on_land(self, edit currents: [Sample]) {
   for edit sample in currents {
-    if sample.velocity is none and @shore_at(Point.at(sample.lat, sample.lon)) is not none {
-      sample.velocity = (0.0, 0.0)
-      sample.is_assumed = true
+    if sample.reading is :blank and @shore_at(Point.at(sample.lat, sample.lon)) is not none {
+      sample.reading = :assumed((0.0, 0.0))
     }
   }
 }

@@ -38,9 +38,10 @@ test "what isn't a polygon on Earth is refused" {
 test "a blank current is still water on land, and stays blank at sea" {
   coast = Coast([Land { name: "Isle", polygons: [box(-1.0, 1.5, 79.0, 81.0)] }])
   var currents = samples([80.0], [0.0, 1.0, 2.0], none, _ => none)
-  currents[1].velocity = (0.1, 0.2)
+  currents[1].reading = :given((0.1, 0.2))
   coast.still_currents_on_land(edit currents)
-  expect currents.map(sample => sample.velocity) == [(0.0, 0.0), (0.1, 0.2), none]
+  expect currents.map(sample => sample.reading)
+    == [:assumed((0.0, 0.0)), :given((0.1, 0.2)), :blank]
 }
 
 type Quarter = Int where 0 <= it <= 3
@@ -73,8 +74,13 @@ fn Survey.field(self) -> Field {
       Point { lat, lon, .. } = @place(2 * row, 2 * column)
       if @sea[row][column] != 3 { rocks.push(box(lon - 1.0, lon + 1.0, lat - 0.1, lat + 0.1)) }
       for frame in 0..3 {
-        velocity = if @numbers[frame][row][column] == 3 { (0.0, 0.0) } else { none }
-        currents.push(Sample { time: moment_at(2 * frame), lat, lon, velocity })
+        has_number = @numbers[frame][row][column] == 3
+        currents.push(Sample {
+          time: moment_at(2 * frame),
+          lat,
+          lon,
+          reading: if has_number { :given((0.0, 0.0)) } else { :blank },
+        })
       }
     }
   }

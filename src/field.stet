@@ -6,37 +6,16 @@ import time
 import ./axis { Axis, Between, Interval, ends_of }
 import ./leg { Bounds }
 import ./problem { Problem }
+import ./reading { Reading }
 import ./sphere { Latitude, Longitude, Point, Vector }
 
 const ticks_per_degree = 1_000_000
 const full_circle = 360 * ticks_per_degree
 const pole = 90 * ticks_per_degree
 
-// One grid point at one time. A steady field's samples have no time. `velocity` is toward the east
-// and the north in m/s, or none where the grid is blank. `is_assumed` marks a velocity that stands
-// in for a blank.
-pub data Sample {
-  time: Moment?,
-  lat: Latitude,
-  lon: Longitude,
-  velocity: (F64, F64)?,
-  is_assumed: Bool = false,
-}
-
-// An assumed velocity is blended like any other, but only in a cell that has a given one too.
-type Node = given(Vector) | assumed(Vector) | blank
-
-fn Node.new(velocity: Vector?, is_given: Bool) -> Node {
-  vector = velocity else return :blank
-  if is_given { :given(vector) } else { :assumed(vector) }
-}
-
-fn Node.velocity(self) -> Vector? {
-  match self {
-    :given(vector) | :assumed(vector) => vector
-    :blank => none
-  }
-}
+// One grid point at one time, as a file gives it. A steady field's samples have no time. The
+// reading is toward the east and the north, in m/s.
+pub data Sample { time: Moment?, lat: Latitude, lon: Longitude, reading: Reading<(F64, F64)> }
 
 // A time and a place, in half steps along each axis. With an odd row and column it's a cell, and
 // otherwise it's a side or a corner of one.
@@ -51,7 +30,7 @@ pub type Field {
   lats: Axis,
   lons: Axis,
   columns: Int,
-  nodes: List<Node>,
+  nodes: List<Reading<Vector>>,
   has_blanks: Bool = true,
 }
   claim @has_blanks or every node in @nodes { node is :given(_) }
@@ -81,14 +60,19 @@ pub fn Field.new(samples: [Sample]) -> Field {
     (frame, row, column) = field.locate(place, sample.time else Moment.epoch())
       else panic("the axes were made from the samples")
     at = field.index(frame.below, row.below, column.below)
-    velocity = sample.velocity.map(((east, north)) => place.east() * east + place.north() * north)
+    node = sample.reading.map(((east, north)) => place.east() * east + place.north() * north)
 
-    // Many grids repeat a meridian, as -180 and 180.
-    if has_row[at] and not is_same_velocity(field.nodes[at].velocity(), velocity) {
+    // Many grids repeat a meridian, as -180 and 180. A point is given if any of its rows is.
+    if has_row[at] and not is_same_velocity(field.nodes[at].velocity(), node.velocity()) {
       fail Problem { message: "two rows disagree about lat {sample.lat}, lon {sample.lon}" }
     }
 
-    field.nodes[at] = Node(velocity, not sample.is_assumed or field.nodes[at] is :given(_))
+    field.nodes[at] = if field.nodes[at] is :given(_) and node is :assumed(same) {
+      :given(same)
+    } else {
+      node
+    }
+
     has_row[at] = true
   }
 
@@ -148,47 +132,46 @@ fn Field.blank(samples: [Sample]) -> Field {
     lats: lat_axis,
     lons: lon_axis,
     columns: lons.size,
-    nodes: List<Node>.filled(frames * lats.size * lons.size, :blank),
+    nodes: List<Reading<Vector>>.filled(frames * lats.size * lons.size, :blank),
   }
 }
 
 // If the grid circles the globe and reaches to less than one row from a pole, this gives that pole
-// one velocity: the mean of the nearest row. The field is then continuous across the pole. The
-// mean doesn't count as given in a column where that row wasn't.
+// one velocity: the mean of the nearest row. The field is then continuous across the pole.
 fn Field.close_poles(edit self) {
   if @lons.ticks.size == @columns { return }
 
   given = copy @lats.ticks
   @lats.extend_if_near(pole)
   @lats.extend_if_near(-pole)
-  var nodes = List<Node>()
+  var nodes = List<Reading<Vector>>()
   for frame in @nodes.chunks(given.size * @columns) {
     for lat in @lats.ticks {
       nearest = min(given.partition_point(tick => tick < lat), given.size - 1)
       row = frame[nearest * @columns..(nearest + 1) * @columns]
-      if lat.abs() == pole {
-        velocity = mean(row)
-        for node in row { nodes.push(Node(velocity, node is :given(_))) }
-      } else {
-        nodes.extend(row)
-      }
+      if lat.abs() == pole { nodes.append(at_pole(row)) } else { nodes.extend(row) }
     }
   }
 
   @nodes = nodes
 }
 
-fn mean(row: [Node]) -> Vector? {
+// Returns the row's mean for each column. It's given only in a column where the row was, and is
+// blank if any of the row is.
+fn at_pole(row: [Reading<Vector>]) -> List<Reading<Vector>> {
   var total = Vector.zero()
-  for node in row { total += try node.velocity() }
-  total / F64(row.size)
+  for node in row {
+    total += node.velocity() else return List.filled(row.size, :blank)
+  }
+
+  row.map(node => node.map(_ => total / F64(row.size)))
 }
 
 fn Field.index(self, frame: Int, row: Int, column: Int) -> Int {
   (frame * @lats.ticks.size + row) * @columns + if column == @columns { 0 } else { column }
 }
 
-fn Field.node(self, frame: Int, row: Int, column: Int) -> Node {
+fn Field.node(self, frame: Int, row: Int, column: Int) -> Reading<Vector> {
   @nodes[@index(frame, row, column)]
 }
 

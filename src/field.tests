@@ -73,7 +73,7 @@ test "the velocity doesn't jump at the pole or the date line, whatever the grid 
 ) {
   lats = spaced(if has_pole_row { 88.0 } else { 87.5 }, 1.0, 3)
   var given = eastward(lats, spaced(-180.0, 90.0, 4))
-  for i, (east, north) in speeds { given[i].velocity = (F64(east), F64(north)) }
+  for i, (east, north) in speeds { given[i].reading = :given((F64(east), F64(north))) }
   field = Field(given)
   pairs = [
     (Point.at(90.0, 0.0), Point.at(89.999999, lon)),
@@ -92,10 +92,12 @@ test "a blank point takes the four cells around it out of the data" {
   expect field.has_data(each(78.0, 82.0), 0.0) and field.has_data(80.0, each(-10.0, 10.0))
 }
 
+fn assumed_still(sample: Sample) -> Sample { Sample { ..sample, reading: :assumed((0.0, 0.0)) } }
+
 // Returns still water that circles the North Pole, and is only assumed where `is_blank` says.
 fn still_cap(lats: [F64], is_blank: fn(Sample) -> Bool) -> Field {
   Field(eastward(lats, spaced(0.0, 30.0, 12), speed: 0.0)
-    .map(sample => Sample { ..sample, is_assumed: is_blank(sample) }))
+    .map(sample => if is_blank(sample) { assumed_still(sample) } else { sample }))
 }
 
 test "the pole's mean gives no data to a cell that has none of its own" {
@@ -109,8 +111,7 @@ test "the pole's mean gives no data to a cell that has none of its own" {
 }
 
 test "a repeated point has a number if either of its rows does" {
-  blanks = eastward([70.0, 71.0], [179.0, 180.0], speed: 0.0)
-    .map(sample => Sample { ..sample, is_assumed: true })
+  blanks = eastward([70.0, 71.0], [179.0, 180.0], speed: 0.0).map(sample => assumed_still(sample))
   zero = eastward([70.0], [-180.0], speed: 0.0)
   expect not Field(blanks + blanks).has_data(70.5, 179.5)
   expect Field(each(blanks + zero, zero + blanks)).has_data(70.5, 179.5)
@@ -133,7 +134,7 @@ test "a box is covered exactly if there's a velocity all through it" (
   lons = spaced(30.0 * F64(seam) - 330.0, 30.0, if is_global { 12 } else { 11 })
   var given = [0, 1, 2].flat_map(n => eastward([70.0, 72.0, 74.0], lons, any_time + 2h * n))
   for (frame, row, column) in blanks.first_items(3) {
-    given[(frame * 3 + row) * lons.size + column % lons.size].velocity = none
+    given[(frame * 3 + row) * lons.size + column % lons.size].reading = :blank
   }
 
   field = Field(given)

@@ -19,8 +19,12 @@ pub fn samples(lats: [F64], lons: [F64], at: Moment?, flow: fn(Point) -> Vector?
   for lat in lats {
     for lon in lons {
       place = Point.at(lat, lon)
-      velocity = flow(place).map(v => (v.dot(place.east()), v.dot(place.north())))
-      all.push(Sample { time: at, lat, lon, velocity })
+      var sample = Sample { time: at, lat, lon, reading: :blank }
+      if flow(place) is some(v) {
+        sample.reading = :given((v.dot(place.east()), v.dot(place.north())))
+      }
+
+      all.push(sample)
     }
   }
 

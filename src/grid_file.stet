@@ -3,6 +3,7 @@ import csv
 import time
 import ./field { Sample }
 import ./problem { Problem }
+import ./reading { Reading }
 import ./sphere { Latitude, Longitude }
 
 // Nothing on Earth comes near these speeds, in m/s. A larger number is a fill value such as -9999,
@@ -60,8 +61,13 @@ fn read_rows(text: Str, medium: Medium) -> List<Sample> {
     row = reader.decode<Row>(options)
     east = parse_speed(row.east, medium, reader.line)
     north = parse_speed(row.north, medium, reader.line)
-    velocity = if east is some(u) and north is some(v) { (u, v) } else { none }
-    samples.push(Sample { time: row.time?.moment, lat: row.lat, lon: row.lon, velocity })
+    reading: Reading<(F64, F64)> = if east is some(u) and north is some(v) {
+      :given((u, v))
+    } else {
+      :blank
+    }
+
+    samples.push(Sample { time: row.time?.moment, lat: row.lat, lon: row.lon, reading })
   }
 
   samples

@@ -8,13 +8,18 @@ fn refusal(text: Str, medium: Medium = :wind) -> Text {
 test "columns are found by name, and other columns are ignored" {
   text = "north, east,lon,lat,depth,time\r\n-2.5, 1e1,190,80,5,2027-01-01T01:00:00+01:00\r\n"
   expect parse(text, :wind) == [
-    Sample { time: moment("2027-01-01T00:00:00Z"), lat: 80.0, lon: 190.0, velocity: (10.0, -2.5) },
+    Sample {
+      time: moment("2027-01-01T00:00:00Z"),
+      lat: 80.0,
+      lon: 190.0,
+      reading: :given((10.0, -2.5)),
+    },
   ]
 }
 
 test "a file with no times is steady, and an empty or NaN cell is a blank" {
   expect parse("lat,lon,east,north\n80,0,{each(",", "NaN,nan", "0.1,")}\n", :current)
-    == [Sample { time: none, lat: 80.0, lon: 0.0, velocity: none }]
+    == [Sample { time: none, lat: 80.0, lon: 0.0, reading: :blank }]
 }
 
 test "a fill value isn't taken for a speed" {
@@ -39,7 +44,7 @@ const one_sample = Sample {
   time: moment("2015-08-01T06:00:00Z"),
   lat: 80.0,
   lon: 5.0,
-  velocity: (1.0, 2.0),
+  reading: :given((1.0, 2.0)),
 }
 
 test "each column may have the archives' name" {
