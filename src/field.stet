@@ -17,23 +17,33 @@ const pole = 90 * ticks_per_degree
 // reading is toward the east and the north, in m/s.
 pub data Sample { time: Moment?, lat: Latitude, lon: Longitude, reading: Reading<(F64, F64)> }
 
-// A time and a place, in half steps along each axis. With an odd row and column it's a cell, and
-// otherwise it's a side or a corner of one.
-data Site { frame: Int, row: Int, column: Int }
+// Where a moment and a place lie on each axis.
+data Location { time: Between, lat: Between, lon: Between }
 
-// `times` are in milliseconds, and none if the field is steady. `nodes` is ordered by time, then
-// latitude, then longitude. A grid that circles the globe has one more tick in `lons` than it has
-// `columns`, and that tick stands for the first column. `has_blanks` saves searching a full grid
-// for blank or assumed nodes at every step.
+// A time and a place, in half steps along each axis. If it's odd in both latitude and longitude
+// it's a cell, and otherwise it's a side or a corner of one.
+data Site { half_frame: Int, half_row: Int, half_column: Int }
+
+fn Location.site(self) -> Site {
+  Site { half_frame: @time.half_step(), half_row: @lat.half_step(), half_column: @lon.half_step() }
+}
+
+fn Site.is_cell(self) -> Bool { @half_row % 2 == 1 and @half_column % 2 == 1 }
+
+// `times` are in milliseconds, and none if the field is steady. A `frame`, a `row` and a `column`
+// are always indexes into `times`, `lats` and `lons`, and `nodes` is ordered by them in turn. A
+// grid that circles the globe has one more tick in `lons` than `column_count`, and that tick stands
+// for the first column. `is_all_given` saves searching a full grid for a lack of data at every
+// step.
 pub type Field {
   times: Axis?,
   lats: Axis,
   lons: Axis,
-  columns: Int,
+  column_count: Int,
   nodes: List<Reading<Vector>>,
-  has_blanks: Bool = true,
+  is_all_given: Bool = false,
 }
-  claim @has_blanks or every node in @nodes { node is :given(_) }
+  claim not @is_all_given or every node in @nodes { node is :given(_) }
 
 fn to_ticks(degrees: F64) -> Int {
   (degrees * F64(ticks_per_degree)).round().to_int() else panic("an angle is finite")
@@ -53,17 +63,17 @@ fn gap_problem(axis_name: Str, from: Str, to: Str) -> Problem {
 
 // The samples may come in any order, but there has to be one for each time, latitude and longitude.
 pub fn Field.new(samples: [Sample]) -> Field {
-  var field = Field.blank(samples)
-  var has_row = List.filled(field.nodes.size, false)
+  var field = Field.with_axes_of(samples)
+  var has_sample = List.filled(field.nodes.size, false)
   for sample in samples {
     place = Point.at(sample.lat, sample.lon)
-    (frame, row, column) = field.locate(place, sample.time else Moment.epoch())
+    location = field.locate(place, sample.time else Moment.epoch())
       else panic("the axes were made from the samples")
-    at = field.index(frame.below, row.below, column.below)
+    at = field.index(location.time.below, location.lat.below, location.lon.below)
     node = sample.reading.map(((east, north)) => place.east() * east + place.north() * north)
 
     // Many grids repeat a meridian, as -180 and 180. A point is given if any of its rows is.
-    if has_row[at] and not is_same_velocity(field.nodes[at].velocity(), node.velocity()) {
+    if has_sample[at] and not is_same_velocity(field.nodes[at].velocity(), node.velocity()) {
       fail Problem { message: "two rows disagree about lat {sample.lat}, lon {sample.lon}" }
     }
 
@@ -73,12 +83,12 @@ pub fn Field.new(samples: [Sample]) -> Field {
       node
     }
 
-    has_row[at] = true
+    has_sample[at] = true
   }
 
-  if has_row.has(false) { fail incomplete() }
+  if has_sample.has(false) { fail incomplete() }
   field.close_poles()
-  field.has_blanks = field.nodes.any(node => node is not :given(_))
+  field.is_all_given = field.nodes.all(node => node is :given(_))
   field
 }
 
@@ -91,7 +101,7 @@ fn incomplete() -> Problem {
 }
 
 // Returns a field with the samples' axes and no data.
-fn Field.blank(samples: [Sample]) -> Field {
+fn Field.with_axes_of(samples: [Sample]) -> Field {
   var times = Set<Int>(), lats = Set<Int>(), lons = Set<Int>()
   for sample in samples {
     if sample.time is some(moment) { times.add(moment.ms()) }
@@ -112,8 +122,8 @@ fn Field.blank(samples: [Sample]) -> Field {
   }
 
   // This is checked before allocating, since n scattered points would ask for n³ nodes.
-  frames = max(times.size, 1)
-  if frames > samples.size / lats.size / lons.size { fail incomplete() }
+  frame_count = max(times.size, 1)
+  if frame_count > samples.size / lats.size / lons.size { fail incomplete() }
 
   time_axis = Axis(times) catch gap {
     fail gap_problem("times", time_text(gap.from), time_text(gap.to))
@@ -131,57 +141,60 @@ fn Field.blank(samples: [Sample]) -> Field {
     times: if times.size > 0 { time_axis } else { none },
     lats: lat_axis,
     lons: lon_axis,
-    columns: lons.size,
-    nodes: List<Reading<Vector>>.filled(frames * lats.size * lons.size, :blank),
+    column_count: lons.size,
+    nodes: List<Reading<Vector>>.filled(frame_count * lats.size * lons.size, :blank),
   }
 }
 
 // If the grid circles the globe and reaches to less than one row from a pole, this gives that pole
 // one velocity: the mean of the nearest row. The field is then continuous across the pole.
 fn Field.close_poles(edit self) {
-  if @lons.ticks.size == @columns { return }
+  if @lons.ticks.size == @column_count { return }
 
-  given = copy @lats.ticks
+  lats_in_file = copy @lats.ticks
   @lats.extend_if_near(pole)
   @lats.extend_if_near(-pole)
   var nodes = List<Reading<Vector>>()
-  for frame in @nodes.chunks(given.size * @columns) {
+  for at_one_time in @nodes.chunks(lats_in_file.size * @column_count) {
     for lat in @lats.ticks {
-      nearest = min(given.partition_point(tick => tick < lat), given.size - 1)
-      row = frame[nearest * @columns..(nearest + 1) * @columns]
-      if lat.abs() == pole { nodes.append(at_pole(row)) } else { nodes.extend(row) }
+      row = min(lats_in_file.partition_point(tick => tick < lat), lats_in_file.size - 1)
+      nearest = at_one_time[row * @column_count..(row + 1) * @column_count]
+      if lat.abs() == pole { nodes.append(at_pole(nearest)) } else { nodes.extend(nearest) }
     }
   }
 
   @nodes = nodes
 }
 
-// Returns the row's mean for each column. It's given only in a column where the row was, and is
-// blank if any of the row is.
-fn at_pole(row: [Reading<Vector>]) -> List<Reading<Vector>> {
+// Returns the nearest row's mean for each column. It's given only in a column where the row was,
+// and is blank if any of the row is.
+fn at_pole(nearest: [Reading<Vector>]) -> List<Reading<Vector>> {
   var total = Vector.zero()
-  for node in row {
-    total += node.velocity() else return List.filled(row.size, :blank)
+  for node in nearest {
+    total += node.velocity() else return List.filled(nearest.size, :blank)
   }
 
-  row.map(node => node.map(_ => total / F64(row.size)))
+  nearest.map(node => node.map(_ => total / F64(nearest.size)))
 }
 
 fn Field.index(self, frame: Int, row: Int, column: Int) -> Int {
-  (frame * @lats.ticks.size + row) * @columns + if column == @columns { 0 } else { column }
+  (frame * @lats.ticks.size + row) * @column_count
+    + if column == @column_count { 0 } else { column }
 }
 
 fn Field.node(self, frame: Int, row: Int, column: Int) -> Reading<Vector> {
   @nodes[@index(frame, row, column)]
 }
 
-fn Field.locate(self, place: Point, moment: Moment) -> (Between, Between, Between)? {
-  frame = match @times {
-    some(times) => try times.locate(moment.ms())
-    none => Between { below: 0, above: 0, fraction: 0.0 }
+fn Field.locate(self, place: Point, moment: Moment) -> Location? {
+  Location {
+    time: match @times {
+      some(times) => try times.locate(moment.ms())
+      none => Between { below: 0, above: 0, fraction: 0.0 }
+    },
+    lat: try @lats.locate(to_ticks(place.lat)),
+    lon: try @lons.locate(@unrolled(place.lon)),
   }
-
-  (frame, try @lats.locate(to_ticks(place.lat)), try @lons.locate(@unrolled(place.lon)))
 }
 
 // Returns a longitude in ticks, within the one turn that begins at the grid's first column.
@@ -195,25 +208,26 @@ fn Field.unrolled(self, lon: F64) -> Int {
 // extrapolated.
 pub fn Field.velocity(self, place: Point, moment: Moment) -> Vector? {
   // Inside a cell, there's a velocity only if one was given for a corner, at both of the times.
-  claim if result is not none and @locate(place, moment) is some((frame, row, column)) {
-    row.below == row.above
-      or column.below == column.above
-      or (@has_given_corner(frame.below, row, column)
-        and @has_given_corner(frame.above, row, column))
+  claim if result is not none and @locate(place, moment) is some(found) {
+    found.lat.below == found.lat.above
+      or found.lon.below == found.lon.above
+      or (@has_given_corner(found.time.below, found) and @has_given_corner(found.time.above, found))
   }
 
-  (frame, row, column) = try @locate(place, moment)
-  site = Site { frame: frame.half_step(), row: row.half_step(), column: column.half_step() }
-  if @has_blanks and @is_in_empty_cell(site) { return none }
-  blended = blend(frame, f => blend(row, r => blend(column, c => @node(f, r, c).velocity())))
+  at = try @locate(place, moment)
+  if not @is_all_given and @is_in_empty_cell(at.site()) { return none }
+  blended = blend(at.time, frame => {
+    blend(at.lat, row => blend(at.lon, column => @node(frame, row, column).velocity()))
+  })
+
   place.horizontal(try blended)
 }
 
-spec fn Field.has_given_corner(self, frame: Int, row: Between, column: Between) -> Bool {
-  @node(frame, row.below, column.below) is :given(_)
-    or @node(frame, row.below, column.above) is :given(_)
-    or @node(frame, row.above, column.below) is :given(_)
-    or @node(frame, row.above, column.above) is :given(_)
+spec fn Field.has_given_corner(self, frame: Int, at: Location) -> Bool {
+  @node(frame, at.lat.below, at.lon.below) is :given(_)
+    or @node(frame, at.lat.below, at.lon.above) is :given(_)
+    or @node(frame, at.lat.above, at.lon.below) is :given(_)
+    or @node(frame, at.lat.above, at.lon.above) is :given(_)
 }
 
 fn blend(between: Between, value_at: fn(Int) -> Vector?) -> Vector? {
@@ -263,11 +277,11 @@ fn Field.is_filled(self, times: Interval, lats: Interval, lons: Interval) -> Boo
     return false
   }
 
-  if not @has_blanks { return true }
+  if @is_all_given { return true }
 
-  frames = @times?.half_steps(times) else Interval { low: 0, high: 0 }
-  (rows, columns) = (@lats.half_steps(lats), @lons.half_steps(lons))
-  if @lacks_data_in(frames, rows, columns) { return false }
+  half_frames = @times?.half_steps(times) else Interval { low: 0, high: 0 }
+  (half_rows, half_columns) = (@lats.half_steps(lats), @lons.half_steps(lons))
+  if @lacks_data_in(half_frames, half_rows, half_columns) { return false }
 
   prove every place: Point, moment: Moment {
     if @velocity(place, moment) returns none {
@@ -281,14 +295,16 @@ fn Field.is_filled(self, times: Interval, lats: Interval, lons: Interval) -> Boo
         and lats.has(to_ticks(place.lat))
         and lons.has(@unrolled(place.lon)) {
       prove @locate(place, moment) is not none
-      if @locate(place, moment) is some((frame, row, column)) {
-        (f, r, c) = (frame.half_step(), row.half_step(), column.half_step())
-        prove frames.has(f) and rows.has(r) and columns.has(c)
-        prove @has_data_at(f, r, c)
-        prove not @is_in_empty_cell(Site { frame: f, row: r, column: c })
-        prove ends_of(f) == [frame.below, frame.above]
-        prove ends_of(r) == [row.below, row.above]
-        prove ends_of(c) == [column.below, column.above]
+      if @locate(place, moment) is some(at) {
+        Site { half_frame, half_row, half_column } = at.site()
+        prove half_frames.has(half_frame)
+          and half_rows.has(half_row)
+          and half_columns.has(half_column)
+        prove @has_data_at(half_frame, half_row, half_column)
+        prove not @is_in_empty_cell(at.site())
+        prove ends_of(half_frame) == [at.time.below, at.time.above]
+        prove ends_of(half_row) == [at.lat.below, at.lat.above]
+        prove ends_of(half_column) == [at.lon.below, at.lon.above]
       }
     }
   }
@@ -296,29 +312,35 @@ fn Field.is_filled(self, times: Interval, lats: Interval, lons: Interval) -> Boo
   true
 }
 
-// The times and places are in half steps.
-fn Field.lacks_data_in(self, frames: Interval, rows: Interval, columns: Interval) -> Bool {
+fn Field.lacks_data_in(
+  self,
+  half_frames: Interval,
+  half_rows: Interval,
+  half_columns: Interval,
+) -> Bool {
   claim result or every f: Int, r: Int, c: Int {
-    if frames.has(f) and rows.has(r) and columns.has(c) { @has_data_at(f, r, c) }
+    if half_frames.has(f) and half_rows.has(r) and half_columns.has(c) { @has_data_at(f, r, c) }
   }
 
-  for frame in frames.low..frames.high + 1 {
+  for half_frame in half_frames.low..half_frames.high + 1 {
     invariant every f: Int, r: Int, c: Int {
-      if frames.low <= f < frame and rows.has(r) and columns.has(c) { @has_data_at(f, r, c) }
+      if half_frames.low <= f < half_frame and half_rows.has(r) and half_columns.has(c) {
+        @has_data_at(f, r, c)
+      }
     }
 
-    for row in rows.low..rows.high + 1 {
+    for half_row in half_rows.low..half_rows.high + 1 {
       invariant every r: Int, c: Int {
-        if rows.low <= r < row and columns.has(c) { @has_data_at(frame, r, c) }
+        if half_rows.low <= r < half_row and half_columns.has(c) { @has_data_at(half_frame, r, c) }
       }
 
-      for column in columns.low..columns.high + 1 {
+      for half_column in half_columns.low..half_columns.high + 1 {
         invariant every c: Int {
-          if columns.low <= c < column { @has_data_at(frame, row, c) }
+          if half_columns.low <= c < half_column { @has_data_at(half_frame, half_row, c) }
         }
 
-        site = Site { frame, row, column }
-        if @has_blank(site) or @is_in_empty_cell(site) { return true }
+        site = Site { half_frame, half_row, half_column }
+        if @has_blank_corner(site) or @is_in_empty_cell(site) { return true }
       }
     }
   }
@@ -326,46 +348,55 @@ fn Field.lacks_data_in(self, frames: Interval, rows: Interval, columns: Interval
   false
 }
 
-spec fn Field.has_data_at(self, frame: Int, row: Int, column: Int) -> Bool {
-  not @is_in_empty_cell(Site { frame, row, column }) and every f in ends_of(frame) {
-    every r in ends_of(row) {
-      every c in ends_of(column) { @node(f, r, c) is not :blank }
+spec fn Field.has_data_at(self, half_frame: Int, half_row: Int, half_column: Int) -> Bool {
+  not @is_in_empty_cell(Site { half_frame, half_row, half_column })
+    and every frame in ends_of(half_frame) {
+      every row in ends_of(half_row) {
+        every column in ends_of(half_column) { @node(frame, row, column) is not :blank }
+      }
     }
-  }
 }
 
-fn Field.has_blank(self, site: Site) -> Bool {
-  (rows, columns) = (ends_of(site.row), ends_of(site.column))
-  ends_of(site.frame).any(f => rows.any(r => columns.any(c => @node(f, r, c) is :blank)))
+// Whether one of the site's corners is blank, at one or the other of its times.
+fn Field.has_blank_corner(self, site: Site) -> Bool {
+  ends_of(site.half_frame).any(frame => @any_corner(frame, site, node => node is :blank))
 }
 
 // Whether none of the site's corners was given a velocity, at one or the other of its times.
 fn Field.is_empty(self, site: Site) -> Bool {
-  (rows, columns) = (ends_of(site.row), ends_of(site.column))
-  not ends_of(site.frame).all(f => rows.any(r => columns.any(c => @node(f, r, c) is :given(_))))
+  not ends_of(site.half_frame).all(frame => @any_corner(frame, site, node => node is :given(_)))
+}
+
+fn Field.any_corner(self, frame: Int, site: Site, matches: fn(Reading<Vector>) -> Bool) -> Bool {
+  (rows, columns) = (ends_of(site.half_row), ends_of(site.half_column))
+  rows.any(row => columns.any(column => matches(@node(frame, row, column))))
 }
 
 // An empty cell's sides and corners are in it, unless they're shared with a cell that has data.
 fn Field.is_in_empty_cell(self, site: Site) -> Bool {
   if not @is_empty(site) { return false }
-  if site.row % 2 == 1 and site.column % 2 == 1 { return true }
+  if site.is_cell() { return true }
   cells = @cells_around(site)
-  cells.any(cell => @is_empty(cell)) and cells.all(cell => @is_empty(cell) or @has_blank(cell))
+  cells.any(cell => @is_empty(cell))
+    and cells.all(cell => @is_empty(cell) or @has_blank_corner(cell))
 }
 
 // Returns the cells that share a side or a corner. A pole is a corner of every cell beside it.
 fn Field.cells_around(self, site: Site) -> List<Site> {
-  (last_row, last_column) = (2 * (@lats.ticks.size - 1), 2 * (@lons.ticks.size - 1))
-  is_pole = site.row % 2 == 0 and @lats.ticks[site.row / 2].abs() == pole
-  (west, east) = if is_pole { (0, last_column) } else { (site.column - 1, site.column + 1) }
+  (last_half_row, last_half_column) = (2 * (@lats.ticks.size - 1), 2 * (@lons.ticks.size - 1))
+  is_pole = site.half_row % 2 == 0 and @lats.ticks[site.half_row / 2].abs() == pole
+  (west, east) = if is_pole {
+    (0, last_half_column)
+  } else {
+    (site.half_column - 1, site.half_column + 1)
+  }
+
   var cells = List<Site>()
-  for row in max(site.row - 1, 0)..=min(site.row + 1, last_row) {
+  for half_row in max(site.half_row - 1, 0)..=min(site.half_row + 1, last_half_row) {
     for unwrapped in west..=east {
       // Only a grid that circles the globe has a cell between its last column and its first.
-      column = unwrapped.floor_mod(2 * @columns)
-      if row % 2 == 1 and column % 2 == 1 and column < last_column {
-        cells.push(Site { frame: site.frame, row, column })
-      }
+      near = Site { ..site, half_row, half_column: unwrapped.floor_mod(2 * @column_count) }
+      if near.is_cell() and near.half_column < last_half_column { cells.push(near) }
     }
   }
 
