@@ -1,7 +1,7 @@
 // Polygons on the globe, indexed so that a detailed coastline is quick to search.
 import vectors { vec2 }
-import ./edge { Corner, Edge }
-import ./leg { Bounds }
+import ./bounds { Bounds, Corner, Rectangle }
+import ./edge { Edge }
 import ./sphere { Latitude, Longitude, Point }
 
 pub data Position { lon: Longitude, lat: Latitude }
@@ -11,19 +11,14 @@ pub data Position { lon: Longitude, lat: Latitude }
 pub data Polygon { rings: List<List<Position>> }
 
 // Polygons are known by their places in the list that `new` was given. They may overlap.
-// `around_pole` lists a polygon once for each of its rings that circles the North Pole. `low` and
-// `high` are the corners of a box that has every place that's in a polygon.
-pub type Areas {
-  borders: Tree,
-  around_pole: List<Int>,
-  pub readonly low: Corner,
-  pub readonly high: Corner,
-}
+// `around_pole` lists a polygon once for each of its rings that circles the North Pole. `box` has
+// every place that's in a polygon.
+pub type Areas { borders: Tree, around_pole: List<Int>, pub readonly box: Rectangle }
 
 data Border { edge: Edge, polygon: Int }
 
-// `low` and `high` are the corners of a box around every border in the tree.
-type Tree { low: Corner, high: Corner, borders: List<Border> = [], branches: List<Tree> = [] }
+// `box` is around every border in the tree.
+type Tree { box: Rectangle, borders: List<Border> = [], branches: List<Tree> = [] }
 
 const borders_per_leaf = 8
 
@@ -49,9 +44,11 @@ pub fn Areas.new(polygons: [Polygon]) -> Areas {
   }
 
   tree = Tree.of(edit borders)
-  margin: Corner = vec2(2.0 * rounding, if holds_pole { 180.0 } else { 2.0 * rounding })
-  (low, high) = (tree.low - margin, tree.high + margin)
-  Areas { borders: tree, around_pole, low, high }
+
+  // A ring that circles the globe holds every latitude from its edges to a pole. The margin is
+  // doubled so that its own rounding can't leave out a place that's on a border.
+  box = if holds_pole { tree.box.from_pole_to_pole() } else { tree.box }
+  Areas { borders: tree, around_pole, box: box.widened(2.0 * rounding) }
 }
 
 fn ring_edges(positions: [Position]) -> List<Edge> {
@@ -121,31 +118,27 @@ fn close_cut(edit edges: List<Edge>, lon: F64) {
 }
 
 fn Tree.of(edit borders: [Border]) -> Tree {
-  var low: Corner = vec2(180.0, 90.0), high: Corner = vec2(-180.0, -90.0)
-  for border in borders {
-    low = low.min(border.edge.from).min(border.edge.to)
-    high = high.max(border.edge.from).max(border.edge.to)
-  }
-
-  if borders.size <= borders_per_leaf { return Tree { low, high, borders: copy borders } }
-  longer_side = (high - low).dominant_axis()
+  var box = Rectangle.empty()
+  for border in borders { box = box.joined(border.edge.box()) }
+  if borders.size <= borders_per_leaf { return Tree { box, borders: copy borders } }
+  longer_side = box.size().dominant_axis()
   borders.sort_by(border => (border.edge.from + border.edge.to).component(longer_side))
   half = borders.size / 2
-  Tree { low, high, branches: [Tree.of(edit borders[..half]), Tree.of(edit borders[half..])] }
+  Tree { box, branches: [Tree.of(edit borders[..half]), Tree.of(edit borders[half..])] }
 }
 
-// Visits every border that enters the box from `low` to `high`, and some that are near it.
-fn Tree.each_near(self, low: Corner, high: Corner, visit: fn(Border)) {
-  if not edge.boxes_overlap(@low, @high, low, high) { return }
+// Visits every border that enters the box, and some that are near it.
+fn Tree.each_near(self, box: Rectangle, visit: fn(Border)) {
+  if not @box.overlaps(box) { return }
   for border in @borders { visit(border) }
-  for branch in @branches { branch.each_near(low, high, visit) }
+  for branch in @branches { branch.each_near(box, visit) }
 }
 
 // Returns a polygon that the place is in, or on the border of.
 pub fn Areas.polygon_at(self, place: Point) -> Int? {
-  claim if result is not none { is_in_box(place, @low, @high) }
+  claim if result is not none { @box.has(place) }
 
-  if not is_in_box(place, @low, @high) { return none }
+  if not @box.has(place) { return none }
   near = Bounds {
     west: place.lon - rounding,
     east: place.lon + rounding,
@@ -156,16 +149,12 @@ pub fn Areas.polygon_at(self, place: Point) -> Int? {
   @polygon_around(place) else @border_in(near)
 }
 
-pub fn is_in_box(place: Point, low: Corner, high: Corner) -> Bool {
-  low.x <= place.lon <= high.x and low.y <= place.lat <= high.y
-}
-
 // Returns the first polygon that the place is in. A place on a border may count as in or out.
 fn Areas.polygon_around(self, place: Point) -> Int? {
   // Coming south from the pole, each border leads into its polygon or out of it.
   corner = vec2(place.lon, place.lat)
   var crossed = copy @around_pole
-  @borders.each_near(corner, vec2(place.lon, 90.0), border => {
+  @borders.each_near(Rectangle.between(corner, vec2(place.lon, 90.0)), border => {
     if border.edge.is_north_of(corner) { crossed.push(border.polygon) }
   })
 
@@ -180,9 +169,9 @@ fn Areas.polygon_around(self, place: Point) -> Int? {
 // Returns the first polygon that has some of its border in the box.
 pub fn Areas.border_in(self, bounds: Bounds) -> Int? {
   var first: Int? = none
-  bounds.each_piece((low, high) => {
-    @borders.each_near(low, high, border => {
-      if border.edge.enters(low, high) and not border.edge.is_at_pole() {
+  bounds.each_piece(box => {
+    @borders.each_near(box, border => {
+      if border.edge.enters(box) and not border.edge.is_at_pole() {
         first = min(first else border.polygon, border.polygon)
       }
     })

@@ -1,8 +1,8 @@
 // The land that a buoy can ground on.
 import ./areas { Areas, Polygon }
+import ./bounds { Bounds }
 import ./field { Sample }
 import ./geojson
-import ./leg { Bounds }
 import ./sphere { Point }
 
 // A shore is known by its polygon's number, and `names` has the name of each.

@@ -1,8 +1,7 @@
 // Straight lines in longitude and latitude, which is how GeoJSON joins a polygon's corners.
-import vectors { Vec2, vec2 }
-
-// x is a longitude from -180 to 180, and y is a latitude.
-pub type Corner = Vec2<F64>
+import arrays
+import vectors { vec2 }
+import ./bounds { Corner, Rectangle }
 
 // An edge never crosses the date line.
 pub data Edge { from: Corner, to: Corner }
@@ -31,10 +30,12 @@ pub fn Edge.is_north_of(self, corner: Corner) -> Bool {
   @from.y + (@to.y - @from.y) * (corner.x - @from.x) / (@to.x - @from.x) >= corner.y
 }
 
-// Whether any of this edge is in the box from `low` to `high`. Touching counts.
-pub fn Edge.enters(self, low: Corner, high: Corner) -> Bool {
-  if not boxes_overlap(@from.min(@to), @from.max(@to), low, high) { return false }
-  sides = [@side(low), @side(high), @side(vec2(low.x, high.y)), @side(vec2(high.x, low.y))]
+pub fn Edge.box(self) -> Rectangle { Rectangle.between(@from, @to) }
+
+// Whether any of this edge is in the box. Touching counts.
+pub fn Edge.enters(self, box: Rectangle) -> Bool {
+  if not @box().overlaps(box) { return false }
+  sides = arrays.map(box.corners(), corner => @side(corner))
   sides.any(side => side >= 0.0) and sides.any(side => side <= 0.0)
 }
 
@@ -43,13 +44,6 @@ pub fn Edge.runs_along(self, lon: F64) -> Bool { @from.x == lon and @to.x == lon
 
 // The top or the bottom of a map is only a point on the globe, and divides nothing.
 pub fn Edge.is_at_pole(self) -> Bool { @from.y == @to.y and @to.y.abs() == 90.0 }
-
-pub fn boxes_overlap(low: Corner, high: Corner, other_low: Corner, other_high: Corner) -> Bool {
-  low.x <= other_high.x
-    and other_low.x <= high.x
-    and low.y <= other_high.y
-    and other_low.y <= high.y
-}
 
 // This is positive to the left of the edge, and negative to its right.
 fn Edge.side(self, corner: Corner) -> F64 { (@to - @from).cross(corner - @from) }

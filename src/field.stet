@@ -6,7 +6,7 @@
 // near a pole, where those directions differ greatly from one grid point to the next.
 import time
 import ./axis { Axis, Between, Interval, ends_of }
-import ./leg { Bounds }
+import ./bounds { Bounds }
 import ./problem { Problem }
 import ./reading { Reading }
 import ./sphere { Latitude, Longitude, Point, Vector }

@@ -3,22 +3,12 @@
 // Grids and polygons are laid out in longitude and latitude, where a great circle isn't straight.
 // Near a pole it's nothing like straight. So a leg is compared with them by the box around it, and
 // where that's too coarse, by the boxes around its parts.
-import vectors { vec2 }
-import ./edge { Corner }
+import ./bounds { Bounds }
+import ./edge
 import ./sphere { Point }
 
 // It's shorter than half of the way round the globe.
 pub data Leg { from: Point, to: Point, start: Moment, end: Moment }
-
-// A box in degrees, which includes its sides. It crosses the date line if `east` is below `west`.
-pub data Bounds { west: F64, east: F64, south: F64, north: F64 }
-
-// Passes on the box's lowest and highest corners, in two pieces if it crosses the date line.
-pub fn Bounds.each_piece(self, visit: fn(Corner, Corner)) {
-  if @west <= @east { return visit(vec2(@west, @south), vec2(@east, @north)) }
-  visit(vec2(@west, @south), vec2(180.0, @north))
-  visit(vec2(-180.0, @south), vec2(@east, @north))
-}
 
 // Returns the part of the leg that's between two of its moments.
 pub fn Leg.part(self, start: Moment, end: Moment) -> Leg {

@@ -1,8 +1,7 @@
 // Where the ship can go, and when, indexed so that a season's ice charts are quick to search.
 import time { Date }
-import vectors { vec2 }
 import ./areas { Areas }
-import ./edge { Corner }
+import ./bounds { Rectangle }
 import ./geojson
 import ./sphere { Point }
 
@@ -16,7 +15,7 @@ pub type Ship { extent: Extent?, contents: Contents }
 type Contents = few(List<Zone>) | halves(Ship, Ship)
 
 // The dates and the box that some zones lie within.
-data Extent { from: Date, to: Date, low: Corner, high: Corner }
+data Extent { from: Date, to: Date, box: Rectangle }
 
 const zones_per_leaf = 8
 
@@ -41,8 +40,8 @@ pub fn Ship.new(take zones: List<Zone>, depth: Size = 0) -> Ship {
   if zones.size <= zones_per_leaf { return Ship { extent, contents: :few(zones) } }
   zones.sort_by(zone => match depth % 3 {
     0 => F64(zone.from.day_number() + zone.to.day_number())
-    1 => zone.areas.low.x + zone.areas.high.x
-    else => zone.areas.low.y + zone.areas.high.y
+    1 => zone.areas.box.centre().x
+    else => zone.areas.box.centre().y
   })
 
   rest = zones.split_off(zones.size / 2)
@@ -73,9 +72,7 @@ pub fn Ship.can_reach(self, date: Date, place: Point) -> Bool {
   }
 }
 
-fn Zone.extent(self) -> Extent {
-  Extent { from: @from, to: @to, low: @areas.low, high: @areas.high }
-}
+fn Zone.extent(self) -> Extent { Extent { from: @from, to: @to, box: @areas.box } }
 
 fn Extent.around(zones: [Zone]) -> Extent? {
   claim takes_in(result, zones)
@@ -90,23 +87,15 @@ fn Extent.around(zones: [Zone]) -> Extent? {
   all
 }
 
-// No side is ever NaN, but ignoring one saves proving that.
 fn Extent.joined(self, other: Extent) -> Extent {
   claim every date: Date, place: Point {
     if @has(date, place) or other.has(date, place) { result.has(date, place) }
   }
 
-  Extent {
-    from: min(@from, other.from),
-    to: max(@to, other.to),
-    low: vec2(@low.x.min_ignoring_nan(other.low.x), @low.y.min_ignoring_nan(other.low.y)),
-    high: vec2(@high.x.max_ignoring_nan(other.high.x), @high.y.max_ignoring_nan(other.high.y)),
-  }
+  Extent { from: min(@from, other.from), to: max(@to, other.to), box: @box.joined(other.box) }
 }
 
-fn Extent.has(self, date: Date, place: Point) -> Bool {
-  @from <= date <= @to and areas.is_in_box(place, @low, @high)
-}
+fn Extent.has(self, date: Date, place: Point) -> Bool { @from <= date <= @to and @box.has(place) }
 
 spec fn takes_in(extent: Extent?, zones: [Zone]) -> Bool {
   every zone in zones {

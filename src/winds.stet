@@ -1,6 +1,6 @@
 // The winds that a trial is in. They're asked about real moments, whichever year they're from.
+import ./bounds { Bounds }
 import ./field { Field }
-import ./leg { Bounds }
 import ./past { PastYear }
 import ./sphere { Point, Vector }
 
