@@ -1,17 +1,12 @@
 // Polygons on the globe, indexed so that a detailed coastline is quick to search.
 import vectors { vec2 }
-import ./bounds { Bounds, Corner, Rectangle }
+import ./bounds { Bounds, Rectangle }
 import ./edge { Edge }
-import ./sphere { Latitude, Longitude, Point }
-
-pub data Position { lon: Longitude, lat: Latitude }
-
-// The first ring is the outline, and any others are holes. A ring may wind either way, and needn't
-// repeat its first position.
-pub data Polygon { rings: List<List<Position>> }
+import ./polygon { Polygon }
+import ./sphere { Point }
 
 // Polygons are known by their places in the list that `new` was given. They may overlap.
-// `around_pole` lists a polygon once for each of its rings that circles the North Pole. `box` has
+// `around_pole` lists those that hold the North Pole. `box` has
 // every place that's in a polygon.
 pub type Areas { borders: Tree, around_pole: List<Int>, pub readonly box: Rectangle }
 
@@ -28,19 +23,10 @@ const rounding = 1e-12
 pub fn Areas.new(polygons: [Polygon]) -> Areas {
   var borders = List<Border>(), around_pole = List<Int>(), holds_pole = false
   for polygon, shape in polygons {
-    var outline = List<Edge>()
-    for ring in shape.rings {
-      edges = ring_edges(ring)
-      if circles_globe(edges) {
-        holds_pole = true
-        if is_nearer_north_pole(edges) { around_pole.push(polygon) }
-      }
-
-      outline.append(edges)
-    }
-
-    for lon in shape.cuts() { close_cut(edit outline, lon) }
-    for edge in outline { borders.push(Border { edge, polygon }) }
+    outline = shape.outline()
+    if outline.circles_globe { holds_pole = true }
+    if outline.holds_north_pole { around_pole.push(polygon) }
+    for edge in outline.edges { borders.push(Border { edge, polygon }) }
   }
 
   tree = Tree.of(edit borders)
@@ -49,72 +35,6 @@ pub fn Areas.new(polygons: [Polygon]) -> Areas {
   // doubled so that its own rounding can't leave out a place that's on a border.
   box = if holds_pole { tree.box.from_pole_to_pole() } else { tree.box }
   Areas { borders: tree, around_pole, box: box.widened(2.0 * rounding) }
-}
-
-fn ring_edges(positions: [Position]) -> List<Edge> {
-  var ring = copy positions, edges = List<Edge>()
-  ring.dedup()
-  if ring.size > 1 and ring.first() == ring.last() { ring.truncate(ring.size - 1) }
-  for i, from in ring {
-    to = ring[(i + 1) % ring.size]
-    (before, after) = (ring[(i + ring.size - 1) % ring.size], ring[(i + 2) % ring.size])
-    (start, end) = (from.corner(), to.corner())
-    written = to.lon - from.lon
-    is_as_written = written.abs() == 180.0 or goes_all_round(before, from, to, after)
-    turn = if is_as_written { written } else { edge.shorter_turn(start.x, end.x) }
-    edge.each_piece(start, end, turn, piece => edges.push(piece))
-  }
-
-  edges
-}
-
-// From -180 to 180 is no distance, unless the ring would then double back along that meridian, as
-// it would at a side of a box.
-fn goes_all_round(before: Position, from: Position, to: Position, after: Position) -> Bool {
-  if (to.lon - from.lon).abs() != 360.0 { return false }
-  on_meridian = [before, from, to, after].filter(at => at.corner().x == from.corner().x)
-  lats = on_meridian.map(at => at.lat)
-  not lats.is_sorted() and not lats.reversed().is_sorted()
-}
-
-fn Position.corner(self) -> Corner { vec2(sphere.standard_longitude(@lon), @lat) }
-
-fn circles_globe(edges: [Edge]) -> Bool { edges.sum(edge => edge.to.x - edge.from.x).abs() > 180.0 }
-
-// A ring that goes round the globe encloses the pole that it's nearer to.
-fn is_nearer_north_pole(edges: [Edge]) -> Bool {
-  var turn = 0.0, weighted_lat = 0.0
-  for edge in edges {
-    turn += edge.to.x - edge.from.x
-    weighted_lat += (edge.to.x - edge.from.x) * (edge.from.y + edge.to.y)
-  }
-
-  weighted_lat / turn >= 0.0
-}
-
-// Returns the meridians that the polygon writes in two ways, such as -180 and 180. It may have been
-// cut along those, to lie flat on a map.
-fn Polygon.cuts(self) -> List<F64> {
-  var lons = @rings.flat_map(ring => ring.map(at => at.lon)).sorted()
-  lons.dedup()
-  lons
-    .filter(lon => lons.get(lons.partition_point(other => other < lon + 360.0)) == lon + 360.0)
-    .map(lon => sphere.standard_longitude(lon))
-}
-
-// Where the two sides of a cut meet, there's no border. What's left are the stretches that an odd
-// number of edges cover, and those lie between the edges' sorted ends, taken in pairs.
-fn close_cut(edit edges: List<Edge>, lon: F64) {
-  sides = edges.filter(edge => edge.runs_along(lon))
-  edges.retain(edge => not edge.runs_along(lon))
-  var ends = List<F64>()
-  for side in sides { ends.extend([side.from.y, side.to.y]) }
-  ends.sort()
-  for pair in ends.chunks(2) {
-    if pair[0] < pair[1] {
-      edges.push(Edge { from: vec2(lon, pair[0]), to: vec2(lon, pair[1]) })
-    }
-  }
 }
 
 fn Tree.of(edit borders: [Border]) -> Tree {

@@ -1,8 +1,9 @@
 // The land that a buoy can ground on.
-import ./areas { Areas, Polygon }
+import ./areas { Areas }
 import ./bounds { Bounds }
 import ./field { Sample }
 import ./geojson
+import ./polygon { Polygon }
 import ./sphere { Point }
 
 // A shore is known by its polygon's number, and `names` has the name of each.

@@ -1,6 +1,6 @@
-import ./areas { Polygon }
 import ./coast { Land }
 import ./fixtures { box, calm, leg_between, samples, spaced }
+import ./polygon { Polygon }
 
 fn coast_of(polygons: [Polygon]) -> Coast {
   Coast([Land { name: "Land", polygons: copy polygons }])

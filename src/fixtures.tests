@@ -1,9 +1,10 @@
 // Small worlds for the tests of several modules.
 import time
-import ./areas { Areas, Polygon, Position }
+import ./areas { Areas }
 import ./buoy { Buoy }
 import ./field { Field, Sample }
 import ./leg { Leg }
+import ./polygon { Polygon, Position }
 import ./ship { Ship, Zone }
 import ./sphere { Latitude, Longitude, Point, Vector }
 

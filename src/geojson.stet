@@ -1,6 +1,6 @@
 // Reads the polygons of a GeoJSON FeatureCollection.
 import json { Node }
-import ./areas { Polygon, Position }
+import ./polygon { Polygon, Position }
 import ./sphere { Latitude, Longitude }
 
 // Calls `read` with each feature's properties and polygons. Any other geometry is refused, since

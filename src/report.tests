@@ -3,6 +3,7 @@ import ./areas { Areas }
 import ./coast { Land }
 import ./fixtures { august, box, calm_between }
 import ./past { PastYear }
+import ./polygon { Polygon }
 import ./ship { Ship, Zone }
 import ./sphere { Point, Vector }
 import ./track { Track }
@@ -214,7 +215,7 @@ fn Chart.south(self) -> F64 {
   if @is_at_pole { 87.0 } else { 80.0 }
 }
 
-fn Chart.areas(self, kinds: [Square]) -> List<areas.Polygon> {
+fn Chart.areas(self, kinds: [Square]) -> List<Polygon> {
   List.filled_by(9, i => i).filter(i => kinds.has(@squares[i])).map(i => {
     (west, south) = (@west() + 4.0 * F64(i % 3), @south() + F64(i / 3))
     box(west, west + 4.0, south, south + 1.0)

@@ -1,11 +1,11 @@
 import math
 import vectors { vec3 }
-import ./areas { Polygon }
 import ./buoy { Buoy }
 import ./coast { Land }
 import ./fixtures {
   arctic, august, box, buoy_at, calm, calm_between, exact_buoy_at, moment, samples, spaced, spin,
 }
+import ./polygon { Polygon }
 import ./sphere { Vector }
 
 fn carried_by(currents: Field, lands: [Land] = []) -> World {
