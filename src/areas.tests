@@ -1,9 +1,30 @@
 import ./fixtures { box, leg_between, polygon, spaced }
 
-fn Areas.has(self, lat: F64, lon: F64) -> Bool { @polygon_at(Point.at(lat, lon)) is not none }
+// Polygons in one index, as the coast has them, and each by itself, as the ship has them.
+data Shapes { together: Areas, apart: List<Area> }
+
+fn Shapes.new(polygons: [Polygon]) -> Shapes {
+  Shapes { together: Areas(polygons), apart: polygons.map(shape => Area(shape)) }
+}
+
+// Every place that a test asks about is put to both, and they have to agree.
+fn Shapes.polygon_at(self, place: Point) -> Int? {
+  found = @together.polygon_at(place)
+  expect if found is some(i) {
+    @apart[i].has(place)
+  } else {
+    not @apart.any(area => area.has(place))
+  }
+
+  found
+}
+
+fn Shapes.has(self, lat: F64, lon: F64) -> Bool { @polygon_at(Point.at(lat, lon)) is not none }
+
+fn Shapes.border_in(self, bounds: Bounds) -> Int? { @together.border_in(bounds) }
 
 test "a box over the date line holds the same places however it's written" {
-  areas = Areas(match each(0..3) {
+  areas = Shapes(match each(0..3) {
     0 => [box(170.0, -170.0, 70.0, 75.0)]
     1 => [box(170.0, 190.0, 70.0, 75.0)]
     else => [box(170.0, 180.0, 70.0, 75.0), box(-180.0, -170.0, 70.0, 75.0)]
@@ -15,7 +36,7 @@ test "a box over the date line holds the same places however it's written" {
 }
 
 test "a cap holds the pole, whether it's written as a box or as a ring" {
-  areas = Areas([
+  areas = Shapes([
     match each(0..4) {
       0 => box(-180.0, 180.0, 85.0, 90.0)
       1 => box(0.0, 360.0, 85.0, 90.0)
@@ -29,31 +50,41 @@ test "a cap holds the pole, whether it's written as a box or as a ring" {
 }
 
 test "an edge that goes just half of the way round goes the way that it's written" {
-  (eastern, western) = (Areas([box(0.0, 180.0, 70.0, 75.0)]), Areas([box(-180.0, 0.0, 70.0, 75.0)]))
+  (eastern, western) =
+    (Shapes([box(0.0, 180.0, 70.0, 75.0)]), Shapes([box(-180.0, 0.0, 70.0, 75.0)]))
   expect eastern.has(72.0, 90.0) and not eastern.has(72.0, -90.0)
   expect western.has(72.0, -90.0) and not western.has(72.0, 90.0)
 }
 
 test "a ring in the south holds the South Pole" {
-  areas = Areas([polygon(spaced(0.0, 90.0, 4).map(lon => (lon, -70.0)))])
+  areas = Shapes([polygon(spaced(0.0, 90.0, 4).map(lon => (lon, -70.0)))])
   expect areas.has(-80.0, 10.0) and not areas.has(80.0, 10.0)
+}
+
+test "a second ring round the pole is a hole, which leaves a band" {
+  side = each(1.0, -1.0)
+  rings =
+    [70.0, 80.0].flat_map(lat => polygon(spaced(0.0, 90.0, 4).map(lon => (lon, side * lat))).rings)
+  areas = Shapes([Polygon { rings }])
+  expect [65.0, 75.0, 85.0, 90.0].map(lat => areas.has(side * lat, 10.0))
+    == [false, true, false, false]
 }
 
 test "a hole is outside, and an overlap is inside" {
   holed = Polygon { rings: box(0.0, 9.0, 70.0, 79.0).rings + box(3.0, 6.0, 73.0, 76.0).rings }
-  areas = Areas([holed, box(8.0, 12.0, 70.0, 79.0)])
+  areas = Shapes([holed, box(8.0, 12.0, 70.0, 79.0)])
   expect [1.0, 4.0, 8.5, 10.0].map(lon => areas.polygon_at(Point.at(74.0, lon))) == [0, none, 0, 1]
 }
 
 test "a border is found in a box that it enters or touches, and not in one that it only passes" {
-  areas = Areas([polygon([(178.0, 70.0), (-178.0, 70.0), (-178.0, 74.0)])])
+  areas = Shapes([polygon([(178.0, 70.0), (-178.0, 70.0), (-178.0, 74.0)])])
   expect areas.border_in(Bounds { west: 179.9, east: -179.9, south: 72.05, north: 73.0 }) == 0
   expect areas.border_in(Bounds { west: 179.9, east: -179.9, south: 71.0, north: 71.95 }) == 0
   expect areas.border_in(Bounds { west: 178.0, east: 179.0, south: 71.0, north: 72.0 }) == 0
   expect areas.border_in(Bounds { west: 179.9, east: -179.9, south: 72.15, north: 73.0 }) is none
   expect areas.border_in(Bounds { west: 179.9, east: -179.9, south: 71.0, north: 71.85 }) is none
-  expect Areas([]).border_in(Bounds { west: 0.0, east: 9.0, south: 70.0, north: 80.0 }) is none
-  expect not Areas([]).has(70.0, 0.0)
+  expect Shapes([]).border_in(Bounds { west: 0.0, east: 9.0, south: 70.0, north: 80.0 }) is none
+  expect not Shapes([]).has(70.0, 0.0)
 }
 
 type Tenths = Int where 0 <= it <= 200
@@ -64,7 +95,7 @@ test "many boxes around the date line match a plain search" (
   from: (Tenths, Tenths),
   to: (Tenths, Tenths),
 ) {
-  areas = Areas(boxes.map(((a, b, c, d)) => box(lon_of(a), lon_of(b), lat_of(c), lat_of(d))))
+  areas = Shapes(boxes.map(((a, b, c, d)) => box(lon_of(a), lon_of(b), lat_of(c), lat_of(d))))
   start = Point.at(lat_of(from.1) + 0.05, lon_of(from.0) + 0.05)
   end = Point.at(lat_of(to.1) + 0.05, lon_of(to.0) + 0.05)
   expect areas.polygon_at(start) == boxes.find_where(((a, b, c, d)) => {
@@ -89,7 +120,7 @@ test "the borders of many triangles are found in a box as a plain search finds t
   across: (Quarters, Quarters),
   up: (Quarters, Quarters),
 ) {
-  areas = Areas(
+  areas = Shapes(
     triangles.map(corners => polygon(corners.map(((x, y)) => (exact_lon_of(x), F64(y) / 4.0))))
   )
   (west, east) = (min(across.0, across.1), max(across.0, across.1))
@@ -123,7 +154,7 @@ test "a triangle over the date line holds a place if that's on the same side of 
   corners: [(Quarters, Quarters); 3],
   place: (Quarters, Quarters),
 ) {
-  areas = Areas([polygon(corners.map(((x, y)) => (180.0 + exact_lon_of(x), F64(y) / 4.0)))])
+  areas = Shapes([polygon(corners.map(((x, y)) => (180.0 + exact_lon_of(x), F64(y) / 4.0)))])
   (x, y) = (F64(place.0) + 0.5, F64(place.1) + 0.5003)
   sides = [(0, 1), (1, 2), (2, 0)].map(((i, j)) => {
     ((ax, ay), (bx, by)) = (corners[i], corners[j])
@@ -138,7 +169,7 @@ fn exact_lon_of(quarters: Quarters) -> F64 { F64(quarters) / 4.0 - 25.0 }
 
 test "land with a corner on the date line, given as both 180 and -180, doesn't take in the pole" {
   corners = [(170.0, 70.0), (180.0, 70.0), (-180.0, 70.0), (-180.0, 72.0), (-170.0, 75.0)]
-  areas = Areas([polygon(corners + [(170.0, 75.0)])])
+  areas = Shapes([polygon(corners + [(170.0, 75.0)])])
   expect areas.has(71.0, 175.0) and not areas.has(85.0, 0.0)
 }
 
@@ -188,7 +219,7 @@ test "a shape holds the same places, however its corners on the date line are wr
   }
 
   if is_reversed { corners.reverse() }
-  areas = Areas([polygon(corners)])
+  areas = Shapes([polygon(corners)])
   for column, lon in spaced(15.0, 30.0, 12) {
     for lat in spaced(69.5, 1.0, 11) {
       is_below_top = is_cap or (4 <= column < 8 and lat < 75.0 + F64(norths[column]))
@@ -220,7 +251,7 @@ test "a border is found only where inside meets outside, wherever the map is cut
     :notches => polygon(eastern + top + western + [(-180.0, 60.0), (180.0, 60.0)]).rings
   }
 
-  areas = Areas([Polygon { rings }])
+  areas = Shapes([Polygon { rings }])
   for lon in spaced(-180.0, 30.0, 12) {
     (west, east) = (sphere.standard_longitude(lon - 15.0), lon + 15.0)
     for south in spaced(59.5, 1.0, 31) {
@@ -238,7 +269,7 @@ test "a polygon holds every place on its border, whichever way that faces" (
 ) {
   triangle = polygon(corners.map(((x, y)) => (lon_of(x), lat_of(y))))
   holed = Polygon { rings: box(160.0, 200.0, 50.0, 85.0).rings + triangle.rings }
-  areas = Areas([if is_hole { holed } else { triangle }])
+  areas = Shapes([if is_hole { holed } else { triangle }])
   for (ax, ay) in corners {
     for (bx, by) in corners {
       expect areas.has(F64(1200 + ay + by) / 20.0, F64(ax + bx - 3800) / 20.0)

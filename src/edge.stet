@@ -2,6 +2,7 @@
 import arrays
 import vectors { vec2 }
 import ./bounds { Corner, Rectangle }
+import ./sphere { Point }
 
 // An edge never crosses the date line.
 pub data Edge { from: Corner, to: Corner }
@@ -23,17 +24,19 @@ pub fn each_piece(from: Corner, to: Corner, turn: F64, visit: fn(Edge)) {
   visit(Edge { from: vec2(-side, lat), to })
 }
 
-// Whether a line due north from the corner meets this edge. An edge includes its western end and
+// Whether a line due north from the place meets this edge. An edge includes its western end and
 // not its eastern one, so a line through the end that two edges share is counted rightly.
-pub fn Edge.is_north_of(self, corner: Corner) -> Bool {
-  if (@from.x <= corner.x) == (@to.x <= corner.x) { return false }
-  @from.y + (@to.y - @from.y) * (corner.x - @from.x) / (@to.x - @from.x) >= corner.y
+pub fn Edge.is_north_of(self, place: Point) -> Bool {
+  if (@from.x <= place.lon) == (@to.x <= place.lon) { return false }
+  @from.y + (@to.y - @from.y) * (place.lon - @from.x) / (@to.x - @from.x) >= place.lat
 }
 
 pub fn Edge.box(self) -> Rectangle { Rectangle.between(@from, @to) }
 
+pub fn Edge.is_border_in(self, box: Rectangle) -> Bool { @enters(box) and not @is_at_pole() }
+
 // Whether any of this edge is in the box. Touching counts.
-pub fn Edge.enters(self, box: Rectangle) -> Bool {
+fn Edge.enters(self, box: Rectangle) -> Bool {
   if not @box().overlaps(box) { return false }
   sides = arrays.map(box.corners(), corner => @side(corner))
   sides.any(side => side >= 0.0) and sides.any(side => side <= 0.0)
@@ -43,7 +46,7 @@ pub fn Edge.enters(self, box: Rectangle) -> Bool {
 pub fn Edge.runs_along(self, lon: F64) -> Bool { @from.x == lon and @to.x == lon and @from != @to }
 
 // The top or the bottom of a map is only a point on the globe, and divides nothing.
-pub fn Edge.is_at_pole(self) -> Bool { @from.y == @to.y and @to.y.abs() == 90.0 }
+fn Edge.is_at_pole(self) -> Bool { @from.y == @to.y and @to.y.abs() == 90.0 }
 
 // This is positive to the left of the edge, and negative to its right.
 fn Edge.side(self, corner: Corner) -> F64 { (@to - @from).cross(corner - @from) }

@@ -1,6 +1,6 @@
 // Small worlds for the tests of several modules.
 import time
-import ./areas { Areas }
+import ./areas { Area }
 import ./buoy { Buoy }
 import ./field { Field, Sample }
 import ./leg { Leg }
@@ -79,9 +79,13 @@ pub fn calm_between(start: Moment, end: Moment) -> Field {
   Field([start, end].flat_map(at => samples([79.0, 81.0], [-9.0, 9.0], at, _ => Vector.zero())))
 }
 
+pub fn zones(from: time.Date, to: time.Date, polygons: [Polygon]) -> List<Zone> {
+  polygons.map(shape => Zone { from, to, area: Area(shape) })
+}
+
 // Returns a ship that can reach one area for the whole of 2027.
 pub fn ship_in(area: Polygon) -> Ship {
-  Ship([Zone { from: date("2027-01-01"), to: date("2027-12-31"), areas: Areas([area]) }])
+  Ship(zones(date("2027-01-01"), date("2027-12-31"), [area]))
 }
 
 // Returns a leg that takes the hour after noon on 1 August 2027.

@@ -1,10 +1,9 @@
 import time
-import ./areas { Areas }
 import ./coast { Land }
-import ./fixtures { august, box, calm_between }
+import ./fixtures { august, box, calm_between, zones }
 import ./past { PastYear }
 import ./polygon { Polygon }
-import ./ship { Ship, Zone }
+import ./ship { Ship }
 import ./sphere { Point, Vector }
 import ./track { Track }
 
@@ -18,7 +17,7 @@ fn report_of(tracks: [Track], stay: Size, take years: List<PastYear> = []) -> Te
   coast =
     Coast([Land { name: "Rock", polygons: [isle] }, Land { name: "Twins", polygons: [isle, isle] }])
   dates = august(3)
-  ship = Ship([Zone { from: dates[0], to: dates[2], areas: Areas([box(0.0, 20.0, 70.0, 80.5)]) }])
+  ship = Ship(zones(dates[0], dates[2], [box(0.0, 20.0, 70.0, 80.5)]))
 
   write(Forecast { dates, tracks: copy tracks, ship, years }, coast, stay)
 }
@@ -129,15 +128,11 @@ test "the report ends by saying so exactly when the ship's last day isn't in the
   visits: List<(ShipDay, ShipDay)>,
 ) {
   isle = box(0.0, 1.0, 70.0, 71.0)
-  zones = visits.map(((a, b)) => {
-    Zone {
-      from: date_of(min(a, b)),
-      to: date_of(max(a, b)),
-      areas: Areas([box(0.0, 20.0, 70.0, 80.5)]),
-    }
-  })
+  ship = Ship(visits.flat_map(((a, b)) => {
+    zones(date_of(min(a, b)), date_of(max(a, b)), [box(0.0, 20.0, 70.0, 80.5)])
+  }))
 
-  forecast = Forecast { dates: august(3), tracks: tracks_of(fates), ship: Ship(zones) }
+  forecast = Forecast { dates: august(3), tracks: tracks_of(fates), ship }
   lines = write(forecast, Coast([Land { name: "Rock", polygons: [isle] }]), 2).lines()
   window = lines.find_where(line => line.contains("recovery window")) else panic("it's always told")
   after = lines[window + 1..].filter(line => not line.starts_with("  ")).join("\n")
@@ -237,13 +232,11 @@ fn Chart.is_open_water(self, place: Point) -> Bool {
 // second day. The ship's areas take in the islands.
 fn Chart.circle(self, places: [Point]) -> List<Text> {
   dates = august(2)
-  zones = [
-    Zone { from: dates[0], to: dates[0], areas: Areas(@areas([:open_another_day])) },
-    Zone { from: dates[1], to: dates[1], areas: Areas(@areas([:open, :island])) },
-  ]
+  first_day = zones(dates[0], dates[0], @areas([:open_another_day]))
+  ship = Ship(first_day + zones(dates[1], dates[1], @areas([:open, :island])))
   tracks = places.map(place => Track { afloat: [Point.at(70.0, 0.0), place] })
   coast = Coast([Land { name: "Isle", polygons: @areas([:island]) }])
-  report = write(Forecast { dates, tracks, ship: Ship(copy zones) }, coast, 2)
+  report = write(Forecast { dates, tracks, ship }, coast, 2)
   line = report.lines().first_where(each => each.contains("That day")) else panic("it has a circle")
   line.words().map(word => "{word}")
 }
@@ -297,7 +290,7 @@ test "it's the mean as printed that has to be in the ship's areas and off the la
     (box(-0.5, 0.5, 79.0, 81.0), 1, "-1.000"),
   )
   dates = august(1)
-  ship = Ship([Zone { from: dates[0], to: dates[0], areas: Areas(sides + [middle]) }])
+  ship = Ship(zones(dates[0], dates[0], sides + [middle]))
   coast =
     Coast([Land { name: "Rock", polygons: List.filled(lands, box(-0.1, 0.0002, 79.0, 81.0)) }])
   expect write(Forecast { dates, tracks, ship }, coast, 1).ends_with(", lon {lon}.\n")

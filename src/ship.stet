@@ -1,12 +1,12 @@
 // Where the ship can go, and when, indexed so that a season's ice charts are quick to search.
 import time { Date }
-import ./areas { Areas }
+import ./areas { Area }
 import ./bounds { Rectangle }
 import ./geojson
 import ./sphere { Point }
 
-// The ship can reach these areas on each date from `from` to `to`, including both.
-pub data Zone { from: Date, to: Date, areas: Areas }
+// The ship can reach this area on each date from `from` to `to`, including both.
+pub data Zone { from: Date, to: Date, area: Area }
 
 // A tree of zones. `extent` is none if there are no zones at all.
 pub type Ship { extent: Extent?, contents: Contents }
@@ -24,7 +24,7 @@ pub fn Zone.parse_all(source: [u8]) -> List<Zone> {
   by_feature = geojson.read_features(source, (properties, polygons) => {
     (from, to) = (properties.at("from").decode<Date>(), properties.at("to").decode<Date>())
     if to < from { fail properties.at("to").error("is before its from date") }
-    polygons.map(polygon => Zone { from, to, areas: Areas([polygon]) })
+    polygons.map(polygon => Zone { from, to, area: Area(polygon) })
   })
 
   var zones = List<Zone>()
@@ -40,11 +40,12 @@ pub fn Ship.new(take zones: List<Zone>, depth: Size = 0) -> Ship {
   if zones.size <= zones_per_leaf { return Ship { extent, contents: :few(zones) } }
   zones.sort_by(zone => match depth % 3 {
     0 => F64(zone.from.day_number() + zone.to.day_number())
-    1 => zone.areas.box.centre().x
-    else => zone.areas.box.centre().y
+    1 => zone.area.box().centre().x
+    else => zone.area.box().centre().y
   })
 
   rest = zones.split_off(zones.size / 2)
+  zones.shrink_to_fit()  // Or the first half would keep the room of the whole, at every level.
   Ship { extent, contents: :halves(Ship(zones, depth + 1), Ship(rest, depth + 1)) }
 }
 
@@ -60,19 +61,16 @@ pub fn Ship.last_date(self) -> Date? { @extent?.to }
 
 pub fn Ship.can_reach(self, date: Date, place: Point) -> Bool {
   // One and the same zone has to allow both the date and the place.
-  claim result == any zone in @zones() {
-    zone.from <= date <= zone.to and zone.areas.polygon_at(place) is not none
-  }
+  claim result == any zone in @zones() { zone.from <= date <= zone.to and zone.area.has(place) }
 
   if not (@extent?.has(date, place) else false) { return false }
   match @contents {
-    :few(zones) =>
-      zones.any(zone => zone.from <= date <= zone.to and zone.areas.polygon_at(place) is not none)
+    :few(zones) => zones.any(zone => zone.from <= date <= zone.to and zone.area.has(place))
     :halves(first, second) => first.can_reach(date, place) or second.can_reach(date, place)
   }
 }
 
-fn Zone.extent(self) -> Extent { Extent { from: @from, to: @to, box: @areas.box } }
+fn Zone.extent(self) -> Extent { Extent { from: @from, to: @to, box: @area.box() } }
 
 fn Extent.around(zones: [Zone]) -> Extent? {
   claim takes_in(result, zones)
