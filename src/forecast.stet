@@ -22,6 +22,17 @@ pub data Counts { drifting: Int, grounded: Int, outside: Int, recoverable: Int }
 // `in_window` and `any_day` count those that are recoverable at least once.
 pub data YearCounts { trials: Int, grounded: Int, outside: Int, in_window: Int, any_day: Int }
 
+// The best window, and what the ship can hope for in it. `best_day` is the first of its days that
+// has the most trials in reach, and `on_best_day` and `region` are of those trials. `leaving_later`
+// counts the trials that the window reaches, but that are outside the data by the last day.
+pub data Recovery {
+  window: Window,
+  best_day: Size,
+  on_best_day: Int,
+  region: Region,
+  leaving_later: Int,
+}
+
 pub fn Forecast.launch(
   world: World,
   buoy: Buoy,
@@ -80,7 +91,7 @@ fn run_trial(
   world.follow(Trial(buoy, seed, number), buoy.time.moment(), dates, year)
 }
 
-pub fn Forecast.is_recoverable(self, track: Track, day: Size) -> Bool {
+fn Forecast.is_recoverable(self, track: Track, day: Size) -> Bool {
   require day < @dates.size
 
   claim result == (track.state(day) is :drifting(place) and @ship.can_reach(@dates[day], place))
@@ -115,8 +126,26 @@ pub fn Forecast.counts(self, day: Size) -> Counts {
   counts
 }
 
+// Returns none if no trial is ever recoverable.
+pub fn Forecast.recovery(self, stay: Int, coast: Coast) -> Recovery? {
+  require stay >= 1
+
+  best = try @best_window(stay)
+  days = List.filled_by(best.last - best.first + 1, i => best.first + i)
+  best_day = days.max_by(day => (@counts(day).recoverable, -day)) else panic("a window has a day")
+  Recovery {
+    window: best,
+    best_day,
+    on_best_day: @counts(best_day).recoverable,
+    region: @recovery_region(best_day, coast) else panic("a window has a recoverable trial"),
+    leaving_later: @tracks.count(track => {
+      track.state(@dates.size - 1) is :outside and days.any(day => @is_recoverable(track, day))
+    }),
+  }
+}
+
 // Returns the most promising run of at most `stay` days.
-pub fn Forecast.best_window(self, stay: Int) -> Window? {
+fn Forecast.best_window(self, stay: Int) -> Window? {
   require stay >= 1
 
   claim if @chances() returns chances { window.is_best(chances, @dates.size, stay, result) }
@@ -184,7 +213,7 @@ pub fn Forecast.search_region(self, day: Size) -> Region? {
 }
 
 // Returns the region of just the trials that the ship can reach. The ship steers for its centre.
-pub fn Forecast.recovery_region(self, day: Size, coast: Coast) -> Region? {
+fn Forecast.recovery_region(self, day: Size, coast: Coast) -> Region? {
   require day < @dates.size
 
   claim region.is_around(

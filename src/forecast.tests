@@ -68,3 +68,21 @@ test "the search region is of the drifting trials, and the recovery region of th
   expect forecast.recovery_region(1, Coast([]))
     == Region { centre: east, radius_50: 0, radius_90: 0 }
 }
+
+test "the best day is the first with the most in reach, and only the window's trials leave later" {
+  (inside, beyond) = (Point.at(80.0, 10.0), Point.at(80.0, -10.0))
+  tracks: List<Track> = [
+    Track { afloat: [inside] },
+    Track { afloat: [beyond, inside, inside], shore: 0 },
+    Track { afloat: [beyond, inside, inside, beyond] },
+    Track { afloat: [beyond] },
+  ]
+  forecast = Forecast { dates: august(4), tracks, ship: ship_in(box(0.0, 20.0, 70.0, 85.0)) }
+  expect forecast.recovery(3, Coast([])) == Recovery {
+    window: Window { first: 0, last: 2, reached: 3 },
+    best_day: 1,
+    on_best_day: 2,
+    region: Region { centre: inside, radius_50: 0, radius_90: 0 },
+    leaving_later: 1,
+  }
+}

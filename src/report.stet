@@ -2,20 +2,20 @@
 import time
 import unicode { Align }
 import ./coast { Coast }
-import ./forecast { Forecast, YearCounts }
+import ./forecast { Forecast, Recovery, YearCounts }
 import ./region { Region }
 import ./window as windows { Window }
 
 pub fn write(forecast: Forecast, coast: Coast, stay: Int) -> Text {
   require forecast.dates.size >= 1, forecast.tracks.size >= 1, stay >= 1
 
-  window = forecast.best_window(stay)
-  text = [daily_table(forecast), risks(forecast, coast), recovery(forecast, coast, window)].join(
+  recovery = forecast.recovery(stay, coast)
+  text = [daily_table(forecast), risks(forecast, coast), recovery_lines(forecast, recovery)].join(
     "\n"
   ) + dates_warning(forecast)
   year = forecast.years.first() else return text
   handover = time.Timestamp.of(year.handover)
-  "Past winds take over at {handover}.\n{text}\n{year_table(forecast, window)}"
+  "Past winds take over at {handover}.\n{text}\n{year_table(forecast, recovery?.window)}"
 }
 
 fn daily_table(forecast: Forecast) -> Text {
@@ -84,28 +84,20 @@ fn risks(forecast: Forecast, coast: Coast) -> Text {
   text
 }
 
-fn recovery(forecast: Forecast, coast: Coast, best: Window?) -> Text {
-  window = best else return "No recovery window: no drifting trial comes within the ship's reach.\n"
+fn recovery_lines(forecast: Forecast, found: Recovery?) -> Text {
+  Recovery { window, best_day, on_best_day, region, leaving_later } =
+    found else return "No recovery window: no drifting trial comes within the ship's reach.\n"
   trials = forecast.tracks.size
-  days = List.filled_by(window.last - window.first + 1, i => window.first + i)
-  day = days.max_by(each_day => (forecast.counts(each_day).recoverable, -each_day))
-    else panic("a window has a day")
-  region = forecast.recovery_region(day, coast) else panic("a window has a recoverable trial")
   centre = "lat {region.centre.lat.to_fixed(3)}, lon {region.centre.lon.to_fixed(3)}"
   var text = """
     Best recovery window: {forecast.dates[window.first]} to {forecast.dates[window.last]}
       In reach on at least one day: {share(window.reached, trials)}
-      Best day: {forecast.dates[day]}, with {share(forecast.counts(day).recoverable, trials)}
+      Best day: {forecast.dates[best_day]}, with {share(on_best_day, trials)}
       That day, 90% of those are within {kilometres(region.radius_90)} km of {centre}.
 
     """
-  leaving = forecast.tracks.count(track => {
-    track.state(forecast.dates.size - 1) is :outside
-      and days.any(each_day => forecast.is_recoverable(track, each_day))
-  })
-
-  if leaving > 0 {
-    text += "  In reach in the window, but outside the data later: {share(leaving, trials)}\n"
+  if leaving_later > 0 {
+    text += "  In reach in the window, but outside the data later: {share(leaving_later, trials)}\n"
   }
 
   text
