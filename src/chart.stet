@@ -3,9 +3,7 @@ import json { Json }
 import time { Date }
 import ./forecast { Forecast }
 import ./map_line { Degrees, Vertex }
-
-// Its unit is 100 m, like a Region's.
-type Kilometres = Decimal(1)
+import ./region { Kilometres }
 
 data Figures is Json { date: Date, km_50: Kilometres, km_90: Kilometres, drifting: Int }
 data Label is Json { name: Text }
@@ -42,8 +40,8 @@ fn mark_on(forecast: Forecast, day: Size) -> Mark? {
   region = try forecast.search_region(day)
   figures = Figures {
     date: forecast.dates[day],
-    km_50: Kilometres.units(region.radius_50),
-    km_90: Kilometres.units(region.radius_90),
+    km_50: region.km_50(),
+    km_90: region.km_90(),
     drifting: forecast.counts(day).drifting,
   }
 

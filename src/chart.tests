@@ -1,5 +1,5 @@
 import ./coast { Coast }
-import ./fixtures { august }
+import ./fixtures { august, buoy_at }
 import ./report
 import ./ship { Ship }
 import ./sphere { Latitude, Longitude, Point }
@@ -22,8 +22,8 @@ test "a track that crosses the date line is still one feature, in parts" {
 
 fn expect_same_as_report(trials: Trials) {
   forecast = forecast_of(trials)
-  rows = report.write(forecast, Coast([]), 1)
-    .lines()[3..7]
+  rows = report.write(forecast, buoy_at(80.0, 0.0), 1, Coast([]), 1)
+    .lines()[4..8]
     .map(line => line.words().map(word => "{word}"))
     .filter(cells => cells[5] != "0")
   text = write(forecast)

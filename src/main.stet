@@ -114,10 +114,7 @@ fn run(options: Options) -> Text uses files.read {
   world = World { winds, currents, coast }
   forecast = Forecast.launch(world, buoy, ship, dates, options.trials, options.seed, years)
   if options.chart { return chart.write(forecast) }
-
-  trials = options.trials.with_noun("trial", "trials")
-  "{trials} from lat {buoy.lat}, lon {buoy.lon} at {buoy.time}, with seed {options.seed}.\n"
-    + report.write(forecast, world.coast, options.window)
+  report.write(forecast, buoy, options.seed, world.coast, options.window)
 }
 
 fn report_error(exit_code: u8, message: Str) -> u8 {

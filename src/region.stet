@@ -5,6 +5,13 @@ import ./sphere { Point, Vector }
 // circle holds as many trials when it's printed as it does here.
 pub data Region { centre: Point, radius_50: Int, radius_90: Int }
 
+// Its unit is 100 m, like a radius's.
+pub type Kilometres = Decimal(1)
+
+pub fn Region.km_50(self) -> Kilometres { Kilometres.units(@radius_50) }
+
+pub fn Region.km_90(self) -> Kilometres { Kilometres.units(@radius_90) }
+
 // Returns circles about the places' mean that hold 50% and 90% of them, or none if there are none.
 pub fn Region.around(places: [Point]) -> Region? {
   claim is_around(places, result)

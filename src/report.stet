@@ -1,21 +1,35 @@
 // Puts a forecast into words.
 import time
 import unicode { Align }
+import ./buoy { Buoy }
 import ./coast { Coast }
 import ./forecast { Forecast, Recovery, YearCounts }
 import ./region { Region }
 import ./window as windows { Window }
 
-pub fn write(forecast: Forecast, coast: Coast, stay: Int) -> Text {
+// `buoy` and `seed` are those that the forecast was launched with.
+pub fn write(forecast: Forecast, buoy: Buoy, seed: Int, coast: Coast, stay: Int) -> Text {
   require forecast.dates.size >= 1, forecast.tracks.size >= 1, stay >= 1
 
   recovery = forecast.recovery(stay, coast)
-  text = [daily_table(forecast), risks(forecast, coast), recovery_lines(forecast, recovery)].join(
-    "\n"
-  ) + dates_warning(forecast)
-  year = forecast.years.first() else return text
-  handover = time.Timestamp.of(year.handover)
-  "Past winds take over at {handover}.\n{text}\n{year_table(forecast, recovery?.window)}"
+  var paragraphs: List<Text> = [
+    heading(forecast, buoy, seed),
+    daily_table(forecast),
+    risks(forecast, coast),
+    recovery_lines(forecast, recovery) + dates_warning(forecast),
+  ]
+  if not forecast.years.is_empty() { paragraphs.push(year_table(forecast, recovery?.window)) }
+  paragraphs.join("\n")
+}
+
+fn heading(forecast: Forecast, buoy: Buoy, seed: Int) -> Text {
+  trials = forecast.tracks.size.with_noun("trial", "trials")
+  var text = "{trials} from lat {buoy.lat}, lon {buoy.lon} at {buoy.time}, with seed {seed}.\n"
+  if forecast.years.first() is some(year) {
+    text += "Past winds take over at {time.Timestamp.of(year.handover)}.\n"
+  }
+
+  text + "At 12:00 UTC, circles about each centre hold 50% and 90% of the drifting trials.\n"
 }
 
 fn daily_table(forecast: Forecast) -> Text {
@@ -35,8 +49,7 @@ fn daily_table(forecast: Forecast) -> Text {
     rows.push(row)
   }
 
-  "At 12:00 UTC, circles about each centre hold 50% and 90% of the drifting trials.\n\n"
-    + table_text(rows)
+  table_text(rows)
 }
 
 fn year_table(forecast: Forecast, window: Window?) -> Text {
@@ -59,7 +72,7 @@ fn table_text(rows: [List<Text>]) -> Text {
 fn region_cells(search: Region?) -> List<Text> {
   region = search else return ["-", "-", "-", "-"]
   (lat, lon) = (region.centre.lat.to_fixed(3), region.centre.lon.to_fixed(3))
-  [lat, lon, kilometres(region.radius_50), kilometres(region.radius_90)]
+  [lat, lon, "{region.km_50()}", "{region.km_90()}"]
 }
 
 fn risks(forecast: Forecast, coast: Coast) -> Text {
@@ -93,7 +106,7 @@ fn recovery_lines(forecast: Forecast, found: Recovery?) -> Text {
     Best recovery window: {forecast.dates[window.first]} to {forecast.dates[window.last]}
       In reach on at least one day: {share(window.reached, trials)}
       Best day: {forecast.dates[best_day]}, with {share(on_best_day, trials)}
-      That day, 90% of those are within {kilometres(region.radius_90)} km of {centre}.
+      That day, 90% of those are within {region.km_90()} km of {centre}.
 
     """
   if leaving_later > 0 {
@@ -115,8 +128,6 @@ fn dates_warning(forecast: Forecast) -> Text {
     ""
   }
 }
-
-fn kilometres(hectometres: Int) -> Text { "{hectometres / 10}.{hectometres % 10}" }
 
 fn share(count: Int, trials: Int) -> Text { "{percent(count, trials)} ({count} of {trials})" }
 

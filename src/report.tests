@@ -1,6 +1,6 @@
 import time
 import ./coast { Land }
-import ./fixtures { august, box, calm_between, zones }
+import ./fixtures { august, box, buoy_at, calm_between, zones }
 import ./past { PastYear }
 import ./polygon { Polygon }
 import ./ship { Ship }
@@ -12,6 +12,10 @@ fn track(lats: [F64], shore: Int? = none) -> Track {
   Track { afloat: lats.map(lat => Point.at(lat, 10.0)), shore }
 }
 
+fn written(forecast: Forecast, coast: Coast, stay: Size) -> Text {
+  write(forecast, buoy_at(81.0, 10.0), 7, coast, stay)
+}
+
 fn report_of(tracks: [Track], stay: Size, take years: List<PastYear> = []) -> Text {
   isle = box(0.0, 1.0, 70.0, 71.0)
   coast =
@@ -19,7 +23,7 @@ fn report_of(tracks: [Track], stay: Size, take years: List<PastYear> = []) -> Te
   dates = august(3)
   ship = Ship(zones(dates[0], dates[2], [box(0.0, 20.0, 70.0, 80.5)]))
 
-  write(Forecast { dates, tracks: copy tracks, ship, years }, coast, stay)
+  written(Forecast { dates, tracks: copy tracks, ship, years }, coast, stay)
 }
 
 test "a report has the days, the risks and the window" {
@@ -31,6 +35,7 @@ test "a report has the days, the risks and the window" {
     track([81.0], shore: 0),
   ]
   expect report_of(tracks, 2) == """
+    5 trials from lat 81, lon 10 at 2027-08-01T12:00:00Z, with seed 7.
     At 12:00 UTC, circles about each centre hold 50% and 90% of the drifting trials.
 
     date           lat     lon  50% km  90% km  drifting  grounded  outside  recoverable
@@ -82,7 +87,7 @@ test "what's printed is true of the tracks" (fates: Fates, stay: Stay) {
   tracks = tracks_of(fates)
   lines = report_of(tracks, stay).lines().map(line => line.words().list().map(word => "{word}"))
   for day in 0..3 {
-    cells = lines[3 + day]
+    cells = lines[4 + day]
     afloat = fates.filter_map(((path, _)) => path.get(day))
     grounded = fates.count(((path, is_grounded)) => is_grounded and path.size <= day)
     counts = [afloat.size, grounded, fates.size - afloat.size - grounded, afloat.count(n => n <= 4)]
@@ -133,7 +138,7 @@ test "the report ends by saying so exactly when the ship's last day isn't in the
   }))
 
   forecast = Forecast { dates: august(3), tracks: tracks_of(fates), ship }
-  lines = write(forecast, Coast([Land { name: "Rock", polygons: [isle] }]), 2).lines()
+  lines = written(forecast, Coast([Land { name: "Rock", polygons: [isle] }]), 2).lines()
   window = lines.find_where(line => line.contains("recovery window")) else panic("it's always told")
   after = lines[window + 1..].filter(line => not line.starts_with("  ")).join("\n")
   expect lines.last() == after or after == ""
@@ -160,8 +165,9 @@ test "each year's row is true of its own tracks, and the rest is as without year
     List.filled_by(count, i => PastYear { number: 1950 + 2 * i, handover: at, begins: at, winds })
   plain = report_of(tracks, stay)
   report = report_of(tracks, stay, years)
-  rows =
-    (try report.strip_prefix("Past winds take over at 1970-01-01T00:00:00Z.\n{plain}\n")).lines()
+  opening = plain.replace("\nAt 12:00", "\nPast winds take over at 1970-01-01T00:00:00Z.\nAt 12:00")
+  expect opening != plain
+  rows = (try report.strip_prefix("{opening}\n")).lines()
   expect rows.size == 1 + count
 
   (first, last) = match plain.cut_text("Best recovery window: ").1 {
@@ -236,7 +242,7 @@ fn Chart.circle(self, places: [Point]) -> List<Text> {
   ship = Ship(first_day + zones(dates[1], dates[1], @areas([:open, :island])))
   tracks = places.map(place => Track { afloat: [Point.at(70.0, 0.0), place] })
   coast = Coast([Land { name: "Isle", polygons: @areas([:island]) }])
-  report = write(Forecast { dates, tracks, ship }, coast, 2)
+  report = written(Forecast { dates, tracks, ship }, coast, 2)
   line = report.lines().first_where(each => each.contains("That day")) else panic("it has a circle")
   line.words().map(word => "{word}")
 }
@@ -293,12 +299,12 @@ test "it's the mean as printed that has to be in the ship's areas and off the la
   ship = Ship(zones(dates[0], dates[0], sides + [middle]))
   coast =
     Coast([Land { name: "Rock", polygons: List.filled(lands, box(-0.1, 0.0002, 79.0, 81.0)) }])
-  expect write(Forecast { dates, tracks, ship }, coast, 1).ends_with(", lon {lon}.\n")
+  expect written(Forecast { dates, tracks, ship }, coast, 1).ends_with(", lon {lon}.\n")
 }
 
 test "with nothing afloat there's no region and no window" {
   report = report_of([track([])], 3)
-  expect report.lines()[3].words().list() == ["2027-08-01", "-", "-", "-", "-", "0", "0", "1", "0"]
+  expect report.lines()[4].words().list() == ["2027-08-01", "-", "-", "-", "-", "0", "0", "1", "0"]
   expect report.ends_with("No recovery window: no drifting trial comes within the ship's reach.\n")
 }
 
