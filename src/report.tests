@@ -206,37 +206,37 @@ fn day_of(date: Str) -> Int {
 type Square = open | open_another_day | ice | island
 
 // Nine squares, in three rows from the south-west. Each is 1° high and 4° wide.
-data Chart { squares: [Square; 9], is_on_date_line: Bool, is_at_pole: Bool }
+data IceMap { squares: [Square; 9], is_on_date_line: Bool, is_at_pole: Bool }
 
-fn Chart.west(self) -> F64 {
+fn IceMap.west(self) -> F64 {
   if @is_on_date_line { 174.0 } else { -6.0 }
 }
 
-fn Chart.south(self) -> F64 {
+fn IceMap.south(self) -> F64 {
   if @is_at_pole { 87.0 } else { 80.0 }
 }
 
-fn Chart.areas(self, kinds: [Square]) -> List<Polygon> {
+fn IceMap.areas(self, kinds: [Square]) -> List<Polygon> {
   List.filled_by(9, i => i).filter(i => kinds.has(@squares[i])).map(i => {
     (west, south) = (@west() + 4.0 * F64(i % 3), @south() + F64(i / 3))
     box(west, west + 4.0, south, south + 1.0)
   })
 }
 
-fn Chart.has(self, kind: Square, place: Point) -> Bool {
+fn IceMap.has(self, kind: Square, place: Point) -> Bool {
   (x, y) = ((place.lon - @west()).floor_mod(360.0) / 4.0, place.lat - @south())
   List.filled_by(9, i => i).any(i => {
     @squares[i] == kind and 0.0 <= x - F64(i % 3) <= 1.0 and 0.0 <= y - F64(i / 3) <= 1.0
   })
 }
 
-fn Chart.is_open_water(self, place: Point) -> Bool {
+fn IceMap.is_open_water(self, place: Point) -> Bool {
   @has(:open, place) and not @has(:island, place)
 }
 
 // Returns the words of the line that has the circle, for trials that are at these places on the
 // second day. The ship's areas take in the islands.
-fn Chart.circle(self, places: [Point]) -> List<Text> {
+fn IceMap.circle(self, places: [Point]) -> List<Text> {
   dates = august(2)
   first_day = zones(dates[0], dates[0], @areas([:open_another_day]))
   ship = Ship(first_day + zones(dates[1], dates[1], @areas([:open, :island])))
@@ -252,23 +252,23 @@ fn as_printed(place: Point) -> Point {
 }
 
 test "the ship is sent to water that it can reach, whatever the ice and the land" (
-  chart: Chart,
+  ice: IceMap,
   spots: [(u8, u8); 16],
 ) {
   afloat = spots
-    .map(((x, y)) => Point.at(chart.south() + F64(y) / 85.0, chart.west() + 4.0 * F64(x) / 85.0))
-    .filter(place => not chart.has(:island, place))
-  in_reach = afloat.filter(place => chart.is_open_water(place))
+    .map(((x, y)) => Point.at(ice.south() + F64(y) / 85.0, ice.west() + 4.0 * F64(x) / 85.0))
+    .filter(place => not ice.has(:island, place))
+  in_reach = afloat.filter(place => ice.is_open_water(place))
   if in_reach.is_empty() { return }
-  words = chart.circle(afloat)
+  words = ice.circle(afloat)
   centre = Point.at(number(words[11]), number(words[13]))
-  expect chart.is_open_water(centre) or in_reach.any(place => place.distance(centre) < 100.0)
+  expect ice.is_open_water(centre) or in_reach.any(place => place.distance(centre) < 100.0)
 
   var total = Vector.zero()
   for place in in_reach { total += place.up }
   mean = as_printed(Point.toward(total) else panic("they're all in the north"))
   nearest = in_reach.sorted_by(place => mean.distance(place))[0]
-  expect centre == if chart.is_open_water(mean) { mean } else { as_printed(nearest) }
+  expect centre == if ice.is_open_water(mean) { mean } else { as_printed(nearest) }
 
   radius = number(words[7]) * 1000.0
   expect 10 * in_reach.count(place => place.distance(centre) <= radius + 1e-6) >= 9 * in_reach.size
@@ -276,14 +276,14 @@ test "the ship is sent to water that it can reach, whatever the ice and the land
 }
 
 test "of two trials that are as near to the mean, the ship is sent to the one launched first" {
-  chart = Chart {
+  ice = IceMap {
     squares: [:open, :ice, :open, :ice, :ice, :ice, :ice, :ice, :ice],
     is_on_date_line: false,
     is_at_pole: false,
   }
 
   lon = each(4.0, -4.0)
-  expect number(chart.circle([Point.at(80.5, lon), Point.at(80.5, -lon)])[13]) == lon
+  expect number(ice.circle([Point.at(80.5, lon), Point.at(80.5, -lon)])[13]) == lon
 }
 
 // The mean is at 0.0004°E, which is printed as 0.
