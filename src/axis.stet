@@ -1,4 +1,5 @@
 // One axis of a grid: its times, latitudes or longitudes.
+import ./spacings { Spacings, has_no_wide_run, is_much_wider }
 
 // The ticks rise. They're whole numbers, so that two spellings of one longitude are one tick.
 pub type Axis { pub readonly ticks: List<Int> }
@@ -30,9 +31,8 @@ pub fn Axis.new(values: Set<Int>, is_circle: Bool = false) -> Axis {
   claim if succeeds { has_no_wide_run(spacings_of(result.ticks), is_circle) }
 
   ticks = values.keys().sorted()
-  spacings = spacings_of(ticks)
-  gap = find_gap(spacings, is_circle) else find_wide_run(spacings, is_circle)
-  if gap is some(i) { fail Gap { from: ticks[i], to: ticks[i + 1] } }
+  spacings = Spacings { widths: spacings_of(ticks), is_circle }
+  if spacings.find_gap() is some(i) { fail Gap { from: ticks[i], to: ticks[i + 1] } }
   Axis { ticks }
 }
 
@@ -43,74 +43,6 @@ fn spacings_of(ticks: [Int]) -> List<Int> {
   List.filled_by(max(ticks.size - 1, 0), i => ticks[i + 1] - ticks[i])
 }
 
-// No run of spacings is over 1.5 times both of the two that it lies between. On a circle, the run
-// may go on into a second lap.
-spec fn has_no_wide_run(spacings: [Int], is_circle: Bool) -> Bool {
-  laps = if is_circle { spacings + spacings } else { spacings }
-  every before in 0..spacings.size {
-    every after in before + 2..min(before + spacings.size, laps.size) {
-      not is_wide_run(laps, before, after)
-    }
-  }
-}
-
-spec fn is_wide_run(spacings: [Int], before: Int, after: Int) -> Bool {
-  every inside in before + 1..after {
-    2 * spacings[inside] > 3 * max(spacings[before], spacings[after])
-  }
-}
-
-// The spacing may change for good, as when a forecast goes from 3 hours apart to 6. But one wide
-// spacing by itself is a gap, and so is one that's coarser than the two before it, if the axis gets
-// finer again. Comparing with two keeps one odd short step from making the rest look wide.
-fn find_gap(spacings: [Int], is_circle: Bool) -> Int? {
-  places = List.filled_by(spacings.size, i => i)
-  last_narrowing = places.last_where(i => stands_out(spacings, is_circle, i, [1, 2]))
-  places.first_where(i => {
-    narrows_again = last_narrowing is some(end) and (is_circle or i <= end)
-    stands_out(spacings, is_circle, i, [-1, 1])
-      or (narrows_again and stands_out(spacings, is_circle, i, [-2, -1]))
-  })
-}
-
-// Returns the start of a run of spacings that are all gaps beside both of the two that it lies
-// between. Searches only overlap if each began at a spacing that's over 1.5 times the last one's,
-// so this is quick on any axis.
-fn find_wide_run(spacings: [Int], is_circle: Bool) -> Int? {
-  claim if result is none { has_no_wide_run(spacings, is_circle) }
-
-  count = spacings.size
-  laps = if is_circle { spacings + spacings } else { copy spacings }
-  for before in 0..count {
-    invariant every start in 0..before {
-      every end in start + 2..min(start + count, laps.size) { not is_wide_run(laps, start, end) }
-    }
-
-    var narrowest = laps.get(before + 1) else break
-    for after in before + 2..min(before + count, laps.size) {
-      invariant any inside in before + 1..after { laps[inside] == narrowest }
-
-      if not is_gap(narrowest, laps[before]) { break }
-      if is_gap(narrowest, laps[after]) { return (before + 1) % count }
-      narrowest = min(narrowest, laps[after])
-    }
-  }
-
-  none
-}
-
-// Whether a spacing is a gap beside all of those that are at these offsets from it, if any are.
-fn stands_out(spacings: [Int], is_circle: Bool, at: Int, offsets: [Int]) -> Bool {
-  others = offsets.filter_map(offset => {
-    spacings.get(if is_circle { (at + offset).floor_mod(spacings.size) } else { at + offset })
-  })
-
-  others.max() is some(widest) and is_gap(spacings[at], widest)
-}
-
-// Months and Gaussian latitudes are a little uneven, while one dropped tick doubles the spacing.
-fn is_gap(spacing: Int, neighbour: Int) -> Bool { 2 * spacing > 3 * neighbour }
-
 // Makes an axis of values from 0 up to `period` that lie on a circle. They may have one gap, where
 // the axis then begins and ends, so its ticks may go past `period`. If they have none, the axis
 // ends with its first tick again, one period on.
@@ -119,14 +51,17 @@ pub fn Axis.around(values: Set<Int>, period: Int) -> Axis {
 
   ticks = values.keys().sorted()
   count = ticks.size
-  before = List.filled_by(count, i => (ticks[i] - ticks[(i + count - 1) % count]).floor_mod(period))
-  first = before.find_max_by(spacing => spacing) else panic("there are two ticks")
+
+  // The spacing at i is the one that ends at that tick, so the axis begins after the widest.
+  widths = List.filled_by(count, i => (ticks[i] - ticks[(i + count - 1) % count]).floor_mod(period))
+  first = widths.find_max_by(width => width) else panic("there are two ticks")
   var unrolled = Set.of(ticks.map(tick => if tick < ticks[first] { tick + period } else { tick }))
-  neighbour = max(before[(first + count - 1) % count], before[(first + 1) % count])
+  widest = widths[first]
+  neighbour = max(widths[(first + count - 1) % count], widths[(first + 1) % count])
 
   // In a grid with few columns, the edge needn't be much wider than a cell. Rounding can only
   // account for a degree.
-  is_circle = not is_gap(before[first], neighbour) and before[first] - neighbour <= period / 360
+  is_circle = not is_much_wider(widest, neighbour) and widest - neighbour <= period / 360
   if is_circle { unrolled.add(ticks[first] + period) }
   Axis(unrolled, is_circle)
 }

@@ -20,6 +20,11 @@ test "a run of wide spacings between two narrow ones is a gap, whatever lies bey
   expect Axis(Set.of([0, 6, 12, 13, 19, 25, 26, 32, 38])) fails Gap { from: 13, to: 19 }
 }
 
+test "the gap that's named is the earliest, but a wide run only if no other rule finds one" {
+  expect Axis(Set.of([0, 1, 2, 6, 10, 11, 12, 20, 21])) fails Gap { from: 2, to: 6 }
+  expect Axis(Set.of([0, 4, 8, 9, 13, 17, 18, 22, 23])) fails Gap { from: 18, to: 22 }
+}
+
 test "a circle is closed only if its ticks go all the way round" {
   expect ticks_around([0, 90, 180, 270]) == [0, 90, 180, 270, 360]
   expect ticks_around([0, 90, 180]) == [0, 90, 180]
@@ -61,11 +66,11 @@ test "a circle is never closed over dropped ticks, wherever they are" (
 }
 
 type Spacing = Int where 1 <= it <= 179
-type Spacings = List<Spacing> where it.size <= 4
+type Stages = List<Spacing> where it.size <= 4
 
 test "an axis may get finer and then coarser, and may have one short step" (
-  finer: Spacings,
-  coarser: Spacings,
+  finer: Stages,
+  coarser: Stages,
 ) {
   stages = finer.sorted().reversed() + coarser.sorted()
   ticks = thinned(0, 1, stages.flat_map(spacing => List.filled(2, spacing - 1)))

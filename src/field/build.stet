@@ -93,6 +93,8 @@ fn Field.with_axes_of(samples: [Sample]) -> Field {
 // If the grid circles the globe and reaches to less than one row from a pole, this gives that pole
 // one velocity: the mean of the nearest row. The field is then continuous across the pole.
 fn Field.close_poles(edit self) {
+  proved require not @is_all_given
+
   if @lons.ticks.size == @column_count { return }
 
   lats_in_file = copy @lats.ticks

@@ -73,7 +73,8 @@ fn Field.is_filled(self, times: Interval, lats: Interval, lons: Interval) -> Boo
         and lons.has(@unrolled(place.lon)) {
       prove @locate(place, moment) is not none
       if @locate(place, moment) is some(at) {
-        Site { half_frame, half_row, half_column } = at.site()
+        (half_frame, half_row, half_column) =
+          (at.time.half_step(), at.lat.half_step(), at.lon.half_step())
         prove half_frames.has(half_frame)
           and half_rows.has(half_row)
           and half_columns.has(half_column)
@@ -126,6 +127,8 @@ fn Field.lacks_data_in(
 }
 
 spec fn Field.has_data_at(self, half_frame: Int, half_row: Int, half_column: Int) -> Bool {
+  opaque
+
   not @is_in_empty_cell(Site { half_frame, half_row, half_column })
     and every frame in ends_of(half_frame) {
       every row in ends_of(half_row) {
