@@ -28,14 +28,13 @@
 ## Other rules
 Options and days:
 - If `--days`, `--window`, `--trials` or `--seed` is given twice, the last one counts.
-- The first day is that of the first noon UTC that isn't before the fix. A trial is only looked for at
-  noon, so one that crosses the ship's area between two noons isn't counted.
+- The first day is that of the first noon UTC that isn't before the fix.
 - Without `--days`, it's an error if both grids are steady, or if one ends before the first noon. It's no
-  error for a trial to start on land or off the grids, or to outlast the grids with `--days`.
+  error for a trial to start on land, which grounds it, or to start off the grids or outlast them.
 
 The buoy and the grids:
-- Far-fetched numbers and unknown names in the buoy's file are refused, and so is a wind's part over
-  150 m/s or a current's over 10 m/s.
+- Far-fetched numbers and unknown names in the buoy's file are refused. A grid's limits on speed are for
+  the east and north parts, each by itself.
 - The buoy's time always needs its zone. A grid's time with no zone has to be in one of the archives' two
   forms exactly, so `2015-08-01T06:00:00` is refused.
 - A grid point may be repeated, as at -180 and 180, only with the same velocity. On land, a current
@@ -43,18 +42,28 @@ The buoy and the grids:
 - A grid's edge is its widest spacing of longitude, if that's over 1.5 times those beside it or over a
   degree wider. Otherwise the grid circles the globe. Just two opposite longitudes are refused.
 - A circle of longitudes has no ends, so a run of wide spacings may go round past its first column. It may
-  have one short step, since a run has to lie between two different ones. A grid's edge is in no run.
+  have one short step, since a run has to lie between two different ones.
 - A grid that circles the globe covers a pole if its last row is less than one spacing from it. The
   velocity there is that row's mean, or blank if any of the row is, other than a current on land.
 
 Polygons:
-- A polygon's edges are straight in longitude and latitude, while a trial's step follows a great circle.
+- A polygon's edges are straight in longitude and latitude, while a trial's step follows a great circle. A
+  step finds the first land or lack of data along it to within a millisecond's drift.
 - An edge from -180 to 180 goes all the way round if the ring would otherwise double back, as at a side
   of a box. A ring that circles the globe holds the nearer pole. Lines and points are refused.
-- A place on a polygon's border is in it, so touching a coast counts as grounding. A polygon's sides aren't
-  a border, or a coast, where they meet each other at -180 and 180, or lie along a pole.
+- A place on a polygon's border is in it, so touching a coast counts as grounding, even on the side of a
+  cell with no currents that's shared with one that has data. A polygon's sides aren't a border, or a
+  coast, where they meet each other at -180 and 180, or lie along a pole.
 
 Past winds:
+- A year begins at each moment within a file's times that has the handover's month, day and UTC time. For
+  29 February, a year without one uses the 28th. From there its winds run on hour for hour, and they have
+  to last until the forecast's last noon.
+- A past file that's steady or gives no year is refused, and so are a year that two files give, and a
+  `--winds` that's steady or ends before the fix.
+- The daily table, the risks and the window cover all the years' trials together.
+- The handover itself belongs to `--winds`, if that's given. Each trial has the start, floe and errors that
+  it would have had without past winds.
 - The two parts of a step that has the handover inside it have the same errors. The first keeps the
   velocity that the step would have had without past winds.
 - A trial that its past year has no data for is still drifting at the handover, and outside just after.
@@ -66,10 +75,10 @@ Past winds:
 The report and the chart:
 - A tie between windows goes to the one whose daily `recoverable` counts add up to more, and then to the
   earliest. A window never begins or ends on a day with no chance, so it may be shorter than `--window`.
-- If two recoverable trials are as near to a mean that the ship can't go to, it's sent to the one that
-  was launched first.
+- The ship can go to the mean if that, as printed, is off the land and in one of its areas for that date.
+  If it can't, and two recoverable trials are as near to it, it's sent to the one that was launched first.
 - Only none of the trials is printed as 0.0%, and only all of them as 100.0%.
-- The chart's track is cut between two centres whose longitudes differ by over 180°, at the latitude where
-  the great circle between them meets the date line.
+- The chart's track is a LineString, unless two centres' longitudes differ by over 180°. Then it's a
+  MultiLineString whose parts meet at 180 and -180, where the great circle between them meets the date line.
 - A centre on the date line is at -180.000 in its point, as in the table. In the track it's at 180.000 if
   the track comes to it from a positive longitude, or if it's the first centre and the second has one.

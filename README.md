@@ -1,12 +1,24 @@
 # buoy-drift
 
-Forecasts where an Arctic ice buoy will drift, and where and when a ship could recover it. It runs
-many seeded drifts on a sphere, each balancing air drag, water drag and the Earth's rotation, and
-prints daily search regions, the risk of grounding and the most promising recovery window.
+This command forecasts where an Arctic ice buoy will drift, and where and when a ship could recover it.
+It follows many possible drifts, called trials, under the wind, the current and the Earth's rotation.
+It then prints a search region for each day, the risk of grounding and the best days for a recovery.
 
-Build it with `stet build`, which writes tmp/main. The made-up files in example/ carry a buoy over
-the pole toward Fram Strait:
+## Running a forecast
+You need five files. Made-up ones are in example/, and [The files](#the-files) says how to write your own.
 
+| Option | What the file holds |
+|-|-|
+| `--buoy` | the buoy's last position and its time, as JSON |
+| `--winds` | a grid of winds at 10 m, as CSV |
+| `--currents` | a grid of currents under the ice, as CSV |
+| `--coast` | the land, as GeoJSON polygons |
+| `--ship` | the areas that the ship can reach and their dates, as GeoJSON polygons |
+
+From the top of the project, these commands build the program and carry a buoy over the pole toward
+Fram Strait:
+
+    stet build
     tmp/main --buoy example/buoy.json --winds example/winds.csv --currents example/currents.csv \
       --coast example/coast.geojson --ship example/ship.geojson
 
@@ -33,22 +45,35 @@ Best recovery window: 2027-08-31 to 2027-09-02
   That day, 90% of those are within 119.1 km of lat 83.884, lon -7.083.
 ```
 
-`recoverable` is the part of `drifting` that the ship can reach that day. A grounded buoy isn't
-recoverable. A trial counts on the days before it leaves the data, and never afterward, and the report
-says how many of the window's trials leave later. The best window has the most trials in reach at least
-once, so it may include a day with none.
+## Reading the report
+**Each row of the table** is one day, at noon UTC. `lat` and `lon` are the mean place of the drifting trials,
+which may be anywhere, even on land. The next two columns are the radii of the circles about it that hold
+50% and 90% of them. Every trial is `drifting`, `grounded` on land or `outside` the data that you gave.
+`recoverable` counts the drifting trials that the ship can reach that day. A trial counts only until it
+grounds or leaves the data.
 
-The last circle's centre is the place to steer for. It's the mean of the best day's recoverable trials,
-if that, as printed, is off the land and in one of the ship's areas for that date. Otherwise it's the
-place of the one that's nearest to that mean. Rounding to three decimals may carry it a few tens of
-metres over a border. The daily table's centres are plain means, and may be anywhere.
+**The grounding risk** is the share of the trials that have grounded by the last day. If some are outside
+the data, their fate is unknown, and the report says how high the risk could be.
 
-Only the table's days are searched. If the latest `to` of the ship's areas is after the table's last date, or
-before its first, a line after the window says so:
+**The best recovery window** is the run of days, no longer than the ship can stay, that has the most trials
+in reach at least once. It may include a day with none. If some of its trials leave the data later, the
+report says how many. In the example, 59.7% of the trials come within reach from 31 August to 2 September.
 
-    The forecast ends on 2027-08-15, but the ship's dates go on to 2027-09-02.
-    The ship's dates end on 2026-09-02, before the forecast begins.
+**The last circle's centre** is the place to steer for on the best day. It's the mean of that day's
+recoverable trials, or if the ship can't go there, the place of the one that's nearest to the mean.
+Rounding may carry it a few tens of metres over a border.
 
+Only the table's days are searched, and only at noon, so a trial that crosses the ship's area between two
+noons isn't counted. If the ship's last date is after those days or before them, a line after the window
+says so.
+
+## What it leaves out
+The ice is in free drift: it doesn't jam against other ice, melt or feel tides, so near a coast or in
+winter pack it moves too freely. It has no inertia, and the air's drag ignores the ice's own speed.
+The percentages are shares of the trials, and only as good as the errors that you give. Nothing here
+has been compared with a real buoy's track.
+
+## Other options
 | Option | Default | |
 |-|-|-|
 | `--past-winds FILE` | none | winds for after `--winds` ends, given once for each file |
@@ -58,15 +83,14 @@ before its first, a line after the window says so:
 | `--seed N` | 1 | the same seed gives the same forecast |
 | `--chart` | off | print the track as GeoJSON, in place of the report |
 
-`--coast` and `--ship` may each be repeated, and the answer is that of one file with all their features, in
-the order given. A second `--buoy`, `--winds` or `--currents` is refused.
+You may repeat `--coast` and `--ship`, and the answer is that of one file with all their features, in the
+order given. A second `--buoy`, `--winds` or `--currents` is refused.
 
-It exits with 0 after a forecast, even one with no window, with 2 for input that it can't use, and
-with 3 if its output was lost.
+The program exits with 0 after a forecast, even one with no window, with 2 for input that it can't use,
+and with 3 if its output was lost.
 
-## On a chart
-To see the track beside the coast and the ship's areas, save it as GeoJSON and open that in a mapping
-program. `--chart` works with every other option.
+### On a chart
+To see the track in a mapping program, add `--chart` to any command and save what it prints:
 
     tmp/main --buoy example/buoy.json --winds example/winds.csv --currents example/currents.csv \
       --coast example/coast.geojson --ship example/ship.geojson --chart > track.geojson
@@ -83,12 +107,10 @@ Then each day that has a drifting trial has a point, with its row's figures. Lon
 ]}
 ```
 
-The track is a LineString, unless it crosses the date line. Then it's a MultiLineString whose parts meet at
-180 and -180, as standard GeoJSON asks, so that it isn't drawn the long way round the globe. Close to the
-pole, a day's drift may span up to 180° of longitude, so a polar map shows it best. The track joins means,
-and isn't any one trial's, so it may cross land that the trials go round.
+The track joins means, so it may cross land that the trials go round. Close to the pole, a day's drift may
+span up to 180° of longitude, so a polar map shows it best.
 
-## Past the end of the wind forecast
+### Past the end of the wind forecast
 A wind forecast lasts about two weeks. To look further ahead, let the trials go on through the winds of
 past years. Here the forecast has just the first 15 days of the winds above:
 
@@ -116,28 +138,23 @@ samples of it, however many trials you launch. The circles are then likely to be
 percentages too sure. Use as many years as you can, and see how much their rows differ. Where the years
 disagree, the place to steer for may lie between their groups of trials, with none near it.
 
-The daily table, the risks and the window cover all the trials together. In a year's row, `grounded` and
-`outside` are as on the last day. `in window` counts its trials that are recoverable on at least one day
-of the best window, and `any day` those that are on any day.
+In a year's row, `grounded` and `outside` are as on the last day. `in window`
+counts its trials that are recoverable during the best window, and `any day` those that ever are.
 
-- **The handover** is the last time in `--winds`, or the time of the fix if you leave `--winds` out. Up to
-  and including it, only `--winds` counts. Afterward, or throughout without `--winds`, only the trial's
-  past year does. The two aren't blended, and neither fills the other's gaps. The currents, the ship's
-  dates and all printed dates stay in the real year, so the currents have to last the whole run.
-- **A year** begins at each moment within a file's times that has the handover's month, day and UTC time,
-  so a long file gives several. For 29 February, a year without one uses the 28th. From there its winds
-  run on hour for hour. It's left out if its file would end before the forecast's last noon.
-- **The trials** are dealt to the years in turn, earliest first. Each keeps its year, and the start, floe
-  and errors that it would have had without past winds.
+The trials are dealt to the years in turn, earliest first, and a long file gives several years. The past
+winds take over at the *handover*, which is the last time in `--winds`, or the time of the fix if you leave
+`--winds` out. The two are never blended, and neither fills the other's gaps. Everything else stays in the
+real year, so the currents have to last the whole run. A year is left out if its file ends too soon.
 
-Past winds need `--days`, and at least as many trials as years. A past file that's steady or gives no year
-is refused, and so are a year that two files give, and a `--winds` that's steady or ends before the fix.
+Past winds need `--days`, and at least as many trials as years. Each file may have its own extent and
+spacing, but its times can't skip from one summer to the next, so give separate seasons a file each.
 
 ## The files
 Angles are degrees north and east. Longitudes may count from -180 or from 0.
 
-**The buoy** is JSON with `time`, `lat` and `lon`. The rest is optional, and each error is a standard
-deviation in each direction:
+### The buoy
+The file is JSON with `time`, `lat` and `lon`. The rest is optional, and each error is a standard deviation
+in each direction.
 
 | Name | Default | |
 |-|-|-|
@@ -151,123 +168,87 @@ deviation in each direction:
 A trial whose position error puts it on land is grounded from the start. So with a good fix near shore,
 lower `position_error_km`.
 
-**Winds** at 10 m and **currents** under the ice are CSV with the columns `time,lat,lon,east,north`.
-Speeds are in m/s, *toward* the east and the north. A file with no `time` column is steady. There has
-to be a row for every time, latitude and longitude, in any order. Where there's no data, leave the
-speeds empty or write NaN. A trial is outside the data once it's beyond the edges or times of a grid
-that's in use, or in a cell with a blank corner, however briefly. A fill value that's within the limits on
-speed (150 m/s for winds, 10 for currents), such as a wind of -99, is read as a speed, so blank those first.
+### Winds and currents
+A grid is CSV with the columns `time,lat,lon,east,north`. Speeds are in m/s, *toward* the east and the
+north. There has to be a row for every time, latitude and longitude, in any order. A file with no `time`
+column is steady, which means that it holds for all times.
 
 Files from the archives may call those columns `valid_time`, `latitude` and `longitude`, with `u10` and
-`v10` for winds, or `uo` and `vo` for currents. Where a file has both names for a column, the archives' is
-ignored, so remove a `time` column that only says when a forecast was issued. A grid's times may be written
-`2015-08-01T06:00:00Z`, or in UTC as `2015-08-01 06:00:00`, or `2015-08-01` for midnight. Each file of
-**past winds** has its own extent and spacing. Its times can't skip from one summer to the next, so give
-separate seasons a file each.
+`v10` for winds, or `uo` and `vo` for currents. Times may be written `2015-08-01T06:00:00Z`, or in UTC as
+`2015-08-01 06:00:00`, or `2015-08-01` for midnight.
 
-Other columns are ignored. But a grid with neither `time` nor `valid_time` is refused if a column's name
-contains "time" or "date", in capitals or not, so that old data isn't taken as steady. Only the name is
-looked at: times under any other, such as `day` or `t`, are still ignored, and that grid is steady.
+Where there's no data, leave the speeds empty or write NaN. A trial is outside the data once it's beyond the
+edges or times of a grid that's in use, or in a cell with a blank corner, however briefly. A blank current on
+land counts as still water, so long as some corner of the cell has a number, even 0.
 
-A grid may be as coarse as you like, but on any axis these are refused, as rows that were dropped:
-- a spacing that's over 1.5 times those beside it;
-- a run of spacings that lies between two others, and whose every spacing is over 1.5 times both, even if
-  those two are only odd short steps, as in 6, 6, 1, 6, 6, 1, 6, 6;
-- a spacing that's over 1.5 times the two before it, if it or a later one is over 1.5 times the two after.
+**Check your grids for these things,** which can mislead without being refused:
+- A wind over 150 m/s or a current over 10 m/s is refused, but a smaller fill value, such as a wind of -99,
+  is read as a speed. Blank those first.
+- If a file has both names for a column, the archives' is ignored. So remove a `time` column that only says
+  when a forecast was issued.
+- Other columns are ignored. A grid with no time column is refused if another's name contains "time" or
+  "date", in capitals or not. But times under a name such as `day` or `t` go unnoticed, and that grid is steady.
+- A cell whose four corners are all blank, at either of the two times being blended, has no data even if
+  they're on land. So a trial in a strait that runs between two columns of the grid is outside.
+- A very coarse grid loses speed between its columns. Midway between two that are 120° apart, it may have
+  only half of theirs.
 
-Near an end, a spacing is compared with the one neighbour if there aren't two. Every other spacing is blended
-across, however wide, such as two ten-day steps at the end of a six-hourly file. A very coarse grid loses speed
-between its columns: midway between two that are 120° apart, it may be only half of theirs.
+A grid may be as coarse as you like, but on any axis **three kinds of gap are refused,** as rows that were dropped:
+1. A spacing is refused if it's over 1.5 times those beside it.
+2. A run of spacings is refused if each is over 1.5 times both of the two that the run lies between, even if
+   those two are only odd short steps, as in 6, 6, 1, 6, 6, 1, 6, 6.
+3. A spacing is refused if it's over 1.5 times the two before it, and it or a later one is over 1.5 times the
+   two after.
 
-A blank current on land counts as still water, so long as some corner of the cell has a number, even 0.
-A cell whose four corners are all blank, at either of the two times being blended, has no data even if
-they're on land. So a trial in a strait that runs between two columns of the grid is outside. A side
-that such a cell shares with one that has data still has data, and a trial that meets land there grounds.
+Near an end, a spacing is compared with the one neighbour if there aren't two. The widest spacing of longitude
+may be taken as the grid's edge, and is then in no run. So if a 10° circle has spacings of 20, 20 and 30 in a
+row, the 30 is outside the data, and the 20s aren't refused. Every spacing that's left is blended across,
+however wide, such as two ten-day steps at the end of a six-hourly file.
 
-**The coast** is a GeoJSON FeatureCollection of land, as Polygons or MultiPolygons, each with an
-optional `name`. **The ship's areas** are the same, with the properties `from` and `to`, which are
-dates and are both included. A polygon may cross the date line or circle the pole. Each edge goes the
-shorter way round, so one from -100 to 100 crosses the date line. Give a side that's over 180° long a
-corner in its middle.
+### The coast and the ship's areas
+The coast is a GeoJSON FeatureCollection of land, as Polygons or MultiPolygons, each with an optional `name`.
+The ship's areas are the same, with the properties `from` and `to`, which are dates and are both included.
+A polygon may cross the date line or circle the pole. Each edge goes the shorter way round, so one from -100
+to 100 crosses the date line. Give a side that's over 180° long a corner in its middle.
 
-## What it leaves out
-The ice is in free drift: it doesn't jam against other ice, melt or feel tides, so near a coast or in
-winter pack it moves too freely. It has no inertia, and the air's drag ignores the ice's own speed.
-The percentages are shares of the trials, and only as good as the errors that you give. Nothing here
-has been compared with a real buoy's track.
+## What is proved
+These rules hold for every run that finishes, as far as the tested things in the next section are right.
 
-## How sure it is
-The rules below are **proved** for every run that finishes. They rest on some things that are only tested,
-which are listed after them.
-
-The counts:
-- Each day's counts of drifting, grounded and outside are those of the tracks, and total the number launched.
-- A trial is recoverable exactly when it's drifting and one of the ship's areas has both its place and that
-  date. From the day that it's grounded or outside the data, it never is. The index that makes this quick
-  loses no area and adds none.
-- A trial counts as drifting only if its place at noon is off the land and has both a wind and a current.
-  That's looked up at each noon. A trial that starts on land is grounded.
-- A grid gives no velocity inside a cell unless one of its corners has a number, at both of the times being blended.
-- An axis is never accepted with a run of spacings that are all over 1.5 times both of the two that it lies between.
-  Gathering a file's axes, and telling whether its longitudes circle the globe, are only tested.
-
-The tracks:
-- A track is an unbroken chain of steps from the time of the fix, each of at most an hour. Each day's place is
-  where they had got to by noon.
-- No step jumps, even at the pole or the date line: it goes no farther than its velocity takes it, with 10 m
-  allowed for rounding. That's for steps of up to 1,000 km.
-- A trial stays afloat only if the whole of its step was searched, and no coast or lack of data was found.
-- A track ends early only where land or a lack of data was found, and within a step at the first that the search
-  finds. The search narrows it down to a millisecond's drift.
-
-The window and the circles:
-- No run of days that the ship could stay reaches more trials than the chosen window. There's no window only
-  if no trial is ever recoverable.
-- A day's circles hold at least their share of its drifting trials. The window's circle holds its share of those
-  that are recoverable on the best day, which may be fewer than the window reaches. Each is the smallest about
-  its centre that does, to 100 m.
-- The ship is sent to a place that's off the land and in one of its areas for that date, or else to a
-  recoverable trial's place that day, rounded.
-
-Past winds:
-- A step that has the handover inside it is split exactly there, and the rules for steps hold of both parts.
-- A trial asks for the winds of `--winds` up to the handover, and for those of its one past year afterward. That
-  it's given just those winds is only tested.
-- A step that ends by the handover is the same as without past winds, and a track that has ended never goes on.
-- The years' rows add up to the number of trials, to the last day's grounded and outside, and to the number
-  that the window reaches.
-
-The chart:
-- A day is given a point exactly when a trial is drifting, with that day's date, radii and count of drifting trials.
-- No stretch of the track spans over 180° of longitude. Off the date line, the track has the centres that it's
-  given, in order, and nothing else. It isn't cut if it keeps clear of the date line.
+- **The counts** of drifting, grounded and outside are those of the tracks, and total the number launched. A
+  trial is recoverable exactly when it's drifting and one of the ship's areas has both its place and that date.
+  Once it has grounded or left the data, it never is.
+- **A drifting trial** is off the land at noon, and has a wind and a current there. A grid gives no velocity
+  inside a cell unless a corner has a number at both times, and no axis is accepted with the second kind of gap.
+- **A track** is an unbroken chain of steps of at most an hour. No step of up to 1,000 km goes farther than its
+  velocity takes it, to 10 m, even at the pole or the date line. All of each step is searched, and the track
+  ends early only at the first land or lack of data that's found.
+- **The window** reaches as many trials as any other that the ship could stay for, and there's one if any trial
+  is ever recoverable. The ship is sent to water that it can reach that day, or to a recoverable trial's place.
+- **Each circle** is the smallest about its centre that holds its share of the trials, to 100 m.
+- **With past winds,** a trial uses `--winds` up to the handover and its one year afterward, and a step that ends
+  by the handover is unchanged. The years' rows add up to the report's trials, grounded, outside and window counts.
+- **On the chart,** a day has a point with its own figures exactly when a trial is drifting. No stretch of the track
+  spans over 180° of longitude, and off the date line it has just the centres that it's given, in order.
 
 The compiler also checks that a forecast can't use the clock, the environment or unseeded random numbers.
 
-**Only tested:**
-- **Where the land, the ship's areas and the data are.** The proofs take the program's word for these. So "no track
-  passes through land or a blank" is proved only as far as they're right:
-  - whether a place is in a polygon, and whether a coast is near a step;
-  - that a grid has no data beyond its edges and times or in a cell with a blank corner, and has data elsewhere;
-  - which corners had a number in the file, and the rule for a cell's sides;
-  - that the box of latitudes and longitudes that's searched holds its part of the step.
-- **Places and distances:** converting latitudes and longitudes, measuring a distance, working out a circle's mean,
-  and that rounding moves a place under 80 m.
-- **The drift itself:** that a trial starts on the surface near the fix; that a grid's velocities are right, and
-  don't jump at the pole or the date line; the balance of forces, also against a separate model with inertia; that a
-  step goes the right way and the whole distance; the trials' scatter; and that a seed repeats.
-- **Reading** the files and the options, which includes adding up repeated files and refusing others, misnamed time
-  columns, finding a grid's edges and its other kinds of gap, and that it isn't refused without cause.
-- **The report:** that a track's ending is labelled rightly as grounded or outside; ties between windows; choosing
-  the best day; the line about the ship's last date; and that what's printed is true of the tracks.
-- **Past winds:** finding the years, and the past moment that stands for a real one; dealing the trials in turn; that
-  each row counts its own year's trials; and that a trial's errors, and its whole track up to the handover, are the
-  same as without past winds.
-- **The chart:** gathering the days' points in date order, and giving their centres to the track; where the track is
-  cut, and that it has the centres that lie on the date line; and that the text is GeoJSON, with the table's digits.
+## What is only tested
+- **Where the land, the ship's areas and the data are** is only tested, and so is the box that's searched around a
+  step. The proofs take the program's word for these, so "no track passes through land or a blank" rests on tests.
+- **The drift itself** is only tested. That covers a trial's start and errors, a grid's velocities, the way and
+  length of a step, and that a seed repeats. The forces are compared with a separate model that has inertia.
+- **Geometry** is only tested, such as converting coordinates, measuring distances, taking a mean and rounding it.
+- **Reading the files and options** is only tested, as are gathering a grid's axes, finding its edges and its other
+  two kinds of gap, and that nothing is refused without cause.
+- **For past winds,** finding the years and their moments, dealing the trials and counting each in its own row are
+  only tested. So is that a trial's errors, and its whole track up to the handover, are unchanged.
+- **What's printed** is only tested. That includes labelling an ending as grounded or outside, ties between windows,
+  the best day, the line about the ship's dates, and the order, cuts and text of the chart.
 
+## Time and memory
 On four cores, a year of six-hourly winds at 1° (a 500 MB file) and a coast with a million corners
 take 6 s and 1.8 GB for 1,000 trials, and 24 s for 20,000.
 Past files are all held at once, and each of that size adds about 7 s and 0.3 GB.
 Ice charts with 800 cells a day for 92 days add about a second, as a feature for each cell or for each day.
+With 12,800 cells a day, they take about 3 s and 0.9 GB.
 Each trial keeps about 50 bytes a day, and a run that memory can't hold stops with exit code 102.
