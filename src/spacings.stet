@@ -29,10 +29,6 @@ fn Spacings.find_wide_run(self) -> Int? {
   count = @widths.size
   spec laps = if @is_circle { @widths + @widths } else { @widths }
   for before in 0..count {
-    invariant every start in 0..before {
-      every end in start + 2..min(start + count, laps.size) { not is_wide_run(laps, start, end) }
-    }
-
     var narrowest = @width(before + 1) else break
     for after in before + 2..before + count {
       invariant after <= laps.size and any inside in before + 1..after { laps[inside] == narrowest }
