@@ -223,10 +223,13 @@ These rules hold for every run that finishes, as far as the tested things in the
   velocity takes it, to 10 m, even at the pole or the date line. All of each step is searched, and the track
   ends early only at the first land or lack of data that's found.
 - **The window** reaches as many trials as any other that the ship could stay for, and there's one if any trial
-  is ever recoverable. The ship is sent to water that it can reach that day, or to a recoverable trial's place.
-- **Each circle** is the smallest about its centre that holds its share of the trials, to 100 m.
-- **With past winds,** a trial uses `--winds` up to the handover and its one year afterward, and a step that ends
-  by the handover is unchanged. The years' rows add up to the report's trials, grounded, outside and window counts.
+  is ever recoverable. The ship is sent to water that it can reach that day, or to a recoverable trial's place,
+  rounded.
+- **Each circle** is the smallest about its centre that holds its share, to 100 m. A day's share is of its drifting
+  trials, and the window's is of those that are recoverable on the best day, which may be fewer than it reaches.
+- **With past winds,** a trial asks for `--winds` up to the handover and for its one year afterward, and a step
+  that ends by the handover is unchanged. The years' rows add up to the report's trials, grounded, outside and
+  window counts.
 - **On the chart,** a day has a point with its own figures exactly when a trial is drifting. No stretch of the track
   spans over 180° of longitude, and off the date line it has just the centres that it's given, in order.
 
@@ -241,7 +244,8 @@ The compiler also checks that a forecast can't use the clock, the environment or
 - **Reading the files and options** is only tested, as are gathering a grid's axes, finding its edges and its other
   two kinds of gap, and that nothing is refused without cause.
 - **For past winds,** finding the years and their moments, dealing the trials and counting each in its own row are
-  only tested. So is that a trial's errors, and its whole track up to the handover, are unchanged.
+  only tested. So is that a trial is given just the winds that it asks for, and that its errors, and its whole
+  track up to the handover, are unchanged.
 - **What's printed** is only tested. That includes labelling an ending as grounded or outside, ties between windows,
   the best day, the line about the ship's dates, and the order, cuts and text of the chart.
 
