@@ -1,5 +1,4 @@
 // Straight lines in longitude and latitude, which is how GeoJSON joins a polygon's corners.
-import arrays
 import vectors { vec2 }
 import ./bounds { Corner, Rectangle }
 import ./sphere { Point }
@@ -38,8 +37,8 @@ pub fn Edge.is_border_in(self, box: Rectangle) -> Bool { @enters(box) and not @i
 // Whether any of this edge is in the box. Touching counts.
 fn Edge.enters(self, box: Rectangle) -> Bool {
   if not @box().overlaps(box) { return false }
-  sides = arrays.map(box.corners(), corner => @side(corner))
-  sides.any(side => side >= 0.0) and sides.any(side => side <= 0.0)
+  corners = box.corners()
+  corners.any(corner => @side(corner) >= 0.0) and corners.any(corner => @side(corner) <= 0.0)
 }
 
 // Whether this edge has some length, and all of it is on that meridian.
